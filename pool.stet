@@ -1,0 +1,49 @@
+// Holds records that come and go. The dispatcher links them by slot, and gives its callers ids,
+// which find nothing once their record is gone.
+
+// A record's place in a pool. It's used again after the record is removed.
+pub type Slot = u32
+
+// Names one record for good. The T keeps a thread's id from being passed for a region's.
+pub type Id<T> { pub readonly slot: Slot, pub readonly serial: Int }
+
+Id is Equal
+
+// A vacant cell has no record.
+type Cell<T: Owned> { serial: Int, record: T? }
+
+pub type Pool<T: Owned> { cells: List<Cell<T>>, vacant: List<Slot>, next_serial: Int }
+
+pub fn Pool.new() -> Pool<T> { Pool { cells: [], vacant: [], next_serial: 0 } }
+
+pub fn Pool.size(self) -> Int { @cells.size - @vacant.size }
+
+// Stores a record under an id that this pool has never given out.
+pub fn Pool.add(edit self, take record: T) -> Id<T> {
+  serial = @next_serial
+  @next_serial += 1
+  if @vacant.pop() is some(slot) {
+    @cells[slot] = Cell { serial, record }
+    return Id { slot, serial }
+  }
+
+  slot = Slot.of(@cells.size) else panic("a pool holds at most 2^32 records")
+  @cells.push(Cell { serial, record })
+  Id { slot, serial }
+}
+
+pub fn Pool.has(self, id: Id<T>) -> Bool {
+  @cells.get(id.slot) is some(cell) and cell.serial == id.serial and cell.record is not none
+}
+
+pub fn Pool.at(self, slot: Slot) -> edit T {
+  @cells[slot].record else panic("a linked slot is in use")
+}
+
+pub fn Pool.id_at(self, slot: Slot) -> Id<T> { Id { slot, serial: @cells[slot].serial } }
+
+pub fn Pool.remove(edit self, slot: Slot) -> T {
+  record = @cells[slot].record.take() else panic("a slot is only vacated once")
+  @vacant.push(slot)
+  record
+}
