@@ -9,6 +9,10 @@ pub type Id<T> { pub readonly slot: Slot, pub readonly serial: Int }
 
 Id is Equal
 
+Id<T> is Shown {
+  fn text(self) -> Text { "#{@serial}" }
+}
+
 // A vacant cell has no record.
 type Cell<T: Owned> { serial: Int, record: T? }
 
