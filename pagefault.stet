@@ -8,6 +8,7 @@ pub module
 
 import ./layout { Layout }
 import ./pool { Id, Pool, Slot }
+import ./queues { Links, Queue }
 
 pub type Space = layout.Space
 pub type Page = layout.Page
@@ -17,18 +18,97 @@ pub type Extent = layout.Extent
 pub type ThreadId = Id<Thread>
 pub type RegionId = Id<Region>
 
-pub type Thread { space: Space }
-pub type Region { extent: Extent, helper: Slot }
+// The caller's number for a piece of physical memory. The dispatcher never looks at it.
+pub type Frame = u64
 
-pub type Dispatcher { threads: Pool<Thread>, regions: Pool<Region>, layout: Layout }
+pub type Thread {
+  space: Space,
+  parked_on: Slot? = none,
+
+  // As a helper, the outstanding requests that it has yet to receive, and those that it has.
+  inbox: Queue = Queue.new(),
+  in_progress: Queue = Queue.new(),
+}
+
+// `pages` is both the page table and the hashed wait queue. A page has one entry, so it can't have
+// two requests, or be both requested and present.
+pub type Region { extent: Extent, helper: Slot, pages: Map<Page, PageState> = Map() }
+
+type PageState = requested(Slot) | present(Frame)
+
+// A request that hasn't been answered.
+type Outstanding {
+  region: Slot,
+  page: Page,
+  helper: Slot,
+  waiters: Queue = Queue.new(),
+  is_received: Bool = false,
+}
+
+pub type Dispatcher {
+  threads: Pool<Thread>,
+  regions: Pool<Region>,
+  requests: Pool<Outstanding>,
+  layout: Layout,
+  waiter_links: Links,
+  request_links: Links,
+}
+
+// The message that asks a helper for a page. The helper gives it back with its answer.
+pub type Request {
+  pub readonly region: RegionId,
+  pub readonly page: Page,
+  pub readonly offset: Page,  // The number of pages from the region's start.
+  id: Id<Outstanding>,
+}
+
+Request is Equal
+
+pub type Outcome =
+  // The page is already there, and the thread carries on.
+  | present(Frame)
+  // The thread is parked, and this helper has a new message to receive.
+  | asked(ThreadId)
+  // The thread is parked on a request that this helper had already been sent.
+  | joined(ThreadId)
+
+// What became of a helper's answer. One that's outdated changes nothing.
+pub type Answer = accepted | outdated
+
+// Something that the caller has to act on. Calls append these to a list that it passes in.
+pub type Event =
+  // The thread's page is in this frame, and it can run again.
+  | woke(ThreadId, Frame)
+  // The thread is no longer parked, but won't get its page.
+  | failed(ThreadId, Reason)
+
+pub type Reason = refused
+
+// A fault that fails at once, and leaves its thread running.
+pub type FaultError = unmapped
+
+FaultError is Shown {
+  fn text(self) -> Text {
+    match self {
+      :unmapped => "no region has that page"
+    }
+  }
+}
 
 // A call that the caller, or the thread that it acts for, shouldn't have made.
-pub type Misuse = unknown_thread | empty_region | overlaps(RegionId)
+pub type Misuse =
+  | unknown_thread
+  | thread_is_parked
+  | not_the_helper
+  | empty_region
+  | overlaps(RegionId)
 
 Misuse is Shown {
   fn text(self) -> Text {
     match self {
       :unknown_thread => "there's no such thread"
+      :thread_is_parked => "a parked thread can't fault, receive or answer"
+      :not_the_helper => "the request was sent to another helper"
       :empty_region => "a region needs at least one page"
       :overlaps(region) => "the pages overlap region {region}"
     }
@@ -36,7 +116,14 @@ Misuse is Shown {
 }
 
 pub fn Dispatcher.new() -> Dispatcher {
-  Dispatcher { threads: Pool.new(), regions: Pool.new(), layout: Layout.new() }
+  Dispatcher {
+    threads: Pool.new(),
+    regions: Pool.new(),
+    requests: Pool.new(),
+    layout: Layout.new(),
+    waiter_links: Links.new(),
+    request_links: Links.new(),
+  }
 }
 
 // Adds a running thread. Any thread can be a helper, for its own address space or another.
@@ -55,6 +142,132 @@ pub fn Dispatcher.add_region(edit self, extent: Extent, helper: ThreadId) -> Reg
 
 pub fn Dispatcher.region_at(self, space: Space, page: Page) -> RegionId? {
   @regions.id_at(try @layout.region_at(space, page))
+}
+
+pub fn Dispatcher.frame_at(self, space: Space, page: Page) -> Frame? {
+  state = try @regions.at(try @layout.region_at(space, page)).pages.get(page)
+  if state is :present(frame) { frame } else { none }
+}
+
+// Counts the requests that haven't been answered, whether or not they've been received.
+pub fn Dispatcher.request_count(self) -> Int { @requests.size() }
+
+// Handles a running thread's touch of a page in its address space.
+pub fn Dispatcher.fault(edit self, thread: ThreadId, page: Page) -> Outcome
+    fails FaultError | Misuse {
+  slot = @running_slot_of(thread)
+  region = @layout.region_at(@threads.at(slot).space, page) else fail FaultError.unmapped
+  helper = @regions.at(region).helper
+  match @regions.at(region).pages.get(page) {
+    some(:present(frame)) => :present(frame)
+    some(:requested(request)) => {
+      @park(slot, request)
+      :joined(@threads.id_at(helper))
+    }
+    none => {
+      @park(slot, @open_request(region, page))
+      :asked(@threads.id_at(helper))
+    }
+  }
+}
+
+// Takes the next message from a running helper's inbox. Each request is received only once, and a
+// helper can have any number in progress.
+pub fn Dispatcher.receive(edit self, helper: ThreadId) -> Request? fails Misuse {
+  edit receiver = @threads.at(@running_slot_of(helper))
+  slot = try @request_links.pop(edit receiver.inbox)
+  @request_links.push(edit receiver.in_progress, slot, 0)
+
+  edit request = @requests.at(slot)
+  request.is_received = true
+  Request {
+    region: @regions.id_at(request.region),
+    page: request.page,
+    offset: request.page - @regions.at(request.region).extent.start,
+    id: @requests.id_at(slot),
+  }
+}
+
+// Installs a frame as the requested page, and wakes the threads that wait for it. Unless the answer
+// is accepted, the frame is still the caller's to free.
+pub fn Dispatcher.supply(
+  edit self,
+  helper: ThreadId,
+  request: Request,
+  frame: Frame,
+  edit events: List<Event>,
+) -> Answer fails Misuse {
+  if not @is_outstanding(request) { return :outdated }
+  @check_answerer(helper, request)
+
+  closed = @close_request(request.id.slot, thread => events.push(:woke(thread, frame)))
+  @regions.at(closed.region).pages[closed.page] = :present(frame)
+  :accepted
+}
+
+// Fails the threads that wait for the requested page. The next fault on it asks again.
+pub fn Dispatcher.refuse(
+  edit self,
+  helper: ThreadId,
+  request: Request,
+  edit events: List<Event>,
+) -> Answer fails Misuse {
+  if not @is_outstanding(request) { return :outdated }
+  @check_answerer(helper, request)
+
+  closed = @close_request(request.id.slot, thread => events.push(:failed(thread, :refused)))
+  @regions.at(closed.region).pages.swap_remove(closed.page)
+  :accepted
+}
+
+// Whether an answer is still wanted. A helper can ask before it starts on a slow page.
+pub fn Dispatcher.is_outstanding(self, request: Request) -> Bool { @requests.has(request.id) }
+
+// Makes a page missing again, and returns its frame. Does nothing if the page isn't present.
+pub fn Dispatcher.evict(edit self, space: Space, page: Page) -> Frame? {
+  edit pages = @regions.at(try @layout.region_at(space, page)).pages
+  :present(frame) = try pages.get(page) else return none
+  pages.swap_remove(page)
+  frame
+}
+
+fn Dispatcher.open_request(edit self, region: Slot, page: Page) -> Slot {
+  helper = @regions.at(region).helper
+  request = @requests.add(Outstanding { region, page, helper }).slot
+  @regions.at(region).pages[page] = :requested(request)
+  @request_links.push(edit @threads.at(helper).inbox, request, 0)
+  request
+}
+
+// Ends a request and unparks its waiters. The caller has to update the page's entry.
+fn Dispatcher.close_request(edit self, request: Slot, tell: fn(ThreadId)) -> Outstanding {
+  var closed = @requests.remove(request)
+  @request_links.remove(edit @threads.at(closed.helper).queue_of(closed), request)
+  while @waiter_links.pop(edit closed.waiters) is some(waiter) {
+    @threads.at(waiter).parked_on = none
+    tell(@threads.id_at(waiter))
+  }
+
+  closed
+}
+
+fn Dispatcher.park(edit self, thread: Slot, request: Slot) {
+  @threads.at(thread).parked_on = request
+  @waiter_links.push(edit @requests.at(request).waiters, thread, 0)
+}
+
+fn Thread.queue_of(self, request: Outstanding) -> edit Queue {
+  if request.is_received { @in_progress } else { @inbox }
+}
+
+fn Dispatcher.check_answerer(self, helper: ThreadId, request: Request) {
+  if @running_slot_of(helper) != @requests.at(request.id.slot).helper { fail Misuse.not_the_helper }
+}
+
+fn Dispatcher.running_slot_of(self, thread: ThreadId) -> Slot {
+  slot = @slot_of(thread)
+  if @threads.at(slot).parked_on is not none { fail Misuse.thread_is_parked }
+  slot
 }
 
 fn Dispatcher.slot_of(self, thread: ThreadId) -> Slot {

@@ -1,0 +1,32 @@
+// The starting point that most examples share.
+
+import pagefault { Dispatcher, Event, Extent, RegionId, Request, ThreadId }
+
+pub const scan_extent = Extent { space: 0, start: 100, end: 200 }
+
+// Two readers, and a decoder that supplies the pages of a scan.
+pub data Scene {
+  kernel: Dispatcher,
+  events: List<Event>,
+  ann: ThreadId,
+  bob: ThreadId,
+  decoder: ThreadId,
+  scan: RegionId,
+}
+
+pub fn Scene.new() -> Scene {
+  var kernel = Dispatcher.new()
+  ann = kernel.add_thread(0)
+  bob = kernel.add_thread(0)
+  decoder = kernel.add_thread(0)
+  scan = kernel.add_region(scan_extent, decoder)
+  Scene { kernel, events: [], ann, bob, decoder, scan }
+}
+
+// Has a thread fault on a page that nobody has asked for, and its helper receive the request.
+pub fn Scene.ask(edit self, thread: ThreadId, page: Size) -> Request {
+  :asked(helper) = @kernel.fault(thread, page) else panic("the page should be missing")
+  @kernel.receive(helper) else panic("the helper should have a message")
+}
+
+pub fn Scene.take_events(edit self) -> List<Event> { replace(edit @events, []) }
