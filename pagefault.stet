@@ -84,13 +84,24 @@ pub type Event =
 
 pub type Reason = refused
 
+// One link in a chain: a thread needs a page, which this helper has to supply.
+pub data Wait { thread: ThreadId, region: RegionId, page: Page, helper: ThreadId }
+
 // A fault that fails at once, and leaves its thread running.
-pub type FaultError = unmapped
+pub type FaultError =
+  | unmapped
+  // The first wait is the one that was refused. Each wait's helper is the thread of the next, and
+  // the last one's is the thread that faulted.
+  | circle(List<Wait>)
 
 FaultError is Shown {
   fn text(self) -> Text {
     match self {
       :unmapped => "no region has that page"
+      :circle(waits) => {
+        links = waits.map(wait => "{wait.thread} needs page {wait.page} from {wait.helper}")
+        "helpers would wait in a circle: {links.join(", ")}"
+      }
     }
   }
 }
@@ -157,18 +168,28 @@ pub fn Dispatcher.fault(edit self, thread: ThreadId, page: Page) -> Outcome
     fails FaultError | Misuse {
   slot = @running_slot_of(thread)
   region = @layout.region_at(@threads.at(slot).space, page) else fail FaultError.unmapped
+  state = @regions.at(region).pages.get(page)
+  if state is some(:present(frame)) { return :present(frame) }
+
+  // Joining a request can complete a circle just as opening one can.
   helper = @regions.at(region).helper
-  match @regions.at(region).pages.get(page) {
-    some(:present(frame)) => :present(frame)
-    some(:requested(request)) => {
-      @park(slot, request)
-      :joined(@threads.id_at(helper))
-    }
-    none => {
-      @park(slot, @open_request(region, page))
-      :asked(@threads.id_at(helper))
-    }
+  if @depends_on(helper, slot) {
+    fail FaultError.circle([@wait(slot, region, page)] + @chain_from(helper))
   }
+
+  if state is some(:requested(request)) {
+    @park(slot, request)
+    return :joined(@threads.id_at(helper))
+  }
+
+  @park(slot, @open_request(region, page))
+  :asked(@threads.id_at(helper))
+}
+
+// Returns what a thread waits for, then what its helper waits for, and so on. The last helper is
+// running, and is the one that holds them all up. A running thread's chain is empty.
+pub fn Dispatcher.chain(self, thread: ThreadId) -> List<Wait> fails Misuse {
+  @chain_from(@slot_of(thread))
 }
 
 // Takes the next message from a running helper's inbox. Each request is received only once, and a
@@ -231,6 +252,36 @@ pub fn Dispatcher.evict(edit self, space: Space, page: Page) -> Frame? {
   frame
 }
 
+// Whether a helper is the given running thread, or waits on it through any number of others.
+fn Dispatcher.depends_on(self, helper: Slot, running: Slot) -> Bool {
+  // Most threads have been asked for nothing, and needn't pay for a walk down a long chain.
+  if not @threads.at(running).has_requests() { return helper == running }
+
+  var last = helper
+  while @threads.at(last).parked_on is some(request) { last = @requests.at(request).helper }
+  last == running
+}
+
+fn Dispatcher.chain_from(self, first: Slot) -> List<Wait> {
+  var waits = List<Wait>(), thread = first
+  while @threads.at(thread).parked_on is some(slot) {
+    request = @requests.at(slot)
+    waits.push(@wait(thread, request.region, request.page))
+    thread = request.helper
+  }
+
+  waits
+}
+
+fn Dispatcher.wait(self, thread: Slot, region: Slot, page: Page) -> Wait {
+  Wait {
+    thread: @threads.id_at(thread),
+    region: @regions.id_at(region),
+    page,
+    helper: @threads.id_at(@regions.at(region).helper),
+  }
+}
+
 fn Dispatcher.open_request(edit self, region: Slot, page: Page) -> Slot {
   helper = @regions.at(region).helper
   request = @requests.add(Outstanding { region, page, helper }).slot
@@ -255,6 +306,8 @@ fn Dispatcher.park(edit self, thread: Slot, request: Slot) {
   @threads.at(thread).parked_on = request
   @waiter_links.push(edit @requests.at(request).waiters, thread, 0)
 }
+
+fn Thread.has_requests(self) -> Bool { @inbox.first is not none or @in_progress.first is not none }
 
 fn Thread.queue_of(self, request: Outstanding) -> edit Queue {
   if request.is_received { @in_progress } else { @inbox }

@@ -3,15 +3,19 @@
 import pagefault { Dispatcher, Event, Extent, RegionId, Request, ThreadId }
 
 pub const scan_extent = Extent { space: 0, start: 100, end: 200 }
+pub const file_extent = Extent { space: 0, start: 200, end: 300 }
 
-// Two readers, and a decoder that supplies the pages of a scan.
+// Two readers, and a decoder that supplies the pages of a scan. A disk driver supplies the pages of
+// the file that the decoder reads.
 pub data Scene {
   kernel: Dispatcher,
   events: List<Event>,
   ann: ThreadId,
   bob: ThreadId,
   decoder: ThreadId,
+  disk: ThreadId,
   scan: RegionId,
+  file: RegionId,
 }
 
 pub fn Scene.new() -> Scene {
@@ -19,8 +23,10 @@ pub fn Scene.new() -> Scene {
   ann = kernel.add_thread(0)
   bob = kernel.add_thread(0)
   decoder = kernel.add_thread(0)
+  disk = kernel.add_thread(0)
   scan = kernel.add_region(scan_extent, decoder)
-  Scene { kernel, events: [], ann, bob, decoder, scan }
+  file = kernel.add_region(file_extent, disk)
+  Scene { kernel, events: [], ann, bob, decoder, disk, scan, file }
 }
 
 // Has a thread fault on a page that nobody has asked for, and its helper receive the request.
