@@ -13,6 +13,7 @@ import ./queues { Links, Queue }
 pub type Space = layout.Space
 pub type Page = layout.Page
 pub type Extent = layout.Extent
+pub type Urgency = queues.Urgency
 
 // An id is never reused, but it only has a meaning for the dispatcher that gave it out.
 pub type ThreadId = Id<Thread>
@@ -23,6 +24,8 @@ pub type Frame = u64
 
 pub type Thread {
   space: Space,
+  own_urgency: Urgency,
+  urgency: Urgency,  // Its own, or that of its most urgent request if that's higher.
   parked_on: Slot? = none,
 
   // As a helper, the outstanding requests that it has yet to receive, and those that it has.
@@ -36,7 +39,7 @@ pub type Region { extent: Extent, helper: Slot, pages: Map<Page, PageState> = Ma
 
 type PageState = requested(Slot) | present(Frame)
 
-// A request that hasn't been answered.
+// A request that hasn't been answered. It's queued at the urgency of its most urgent waiter.
 type Outstanding {
   region: Slot,
   page: Page,
@@ -81,6 +84,8 @@ pub type Event =
   | woke(ThreadId, Frame)
   // The thread is no longer parked, but won't get its page.
   | failed(ThreadId, Reason)
+  // The thread should be scheduled at this urgency from now on.
+  | urgency_changed(ThreadId, Urgency)
 
 pub type Reason = refused
 
@@ -138,7 +143,26 @@ pub fn Dispatcher.new() -> Dispatcher {
 }
 
 // Adds a running thread. Any thread can be a helper, for its own address space or another.
-pub fn Dispatcher.add_thread(edit self, space: Space) -> ThreadId { @threads.add(Thread { space }) }
+pub fn Dispatcher.add_thread(edit self, space: Space, urgency: Urgency) -> ThreadId {
+  @threads.add(Thread { space, own_urgency: urgency, urgency })
+}
+
+// The urgency to schedule a thread at, counting what it has been lent.
+pub fn Dispatcher.urgency(self, thread: ThreadId) -> Urgency fails Misuse {
+  @threads.at(@slot_of(thread)).urgency
+}
+
+// Changes a thread's own urgency, even while it's parked.
+pub fn Dispatcher.set_urgency(
+  edit self,
+  thread: ThreadId,
+  urgency: Urgency,
+  edit events: List<Event>,
+) fails Misuse {
+  slot = @slot_of(thread)
+  @threads.at(slot).own_urgency = urgency
+  @update_urgencies(slot, edit events)
+}
 
 // Adds a region whose pages are all missing, and are to be supplied by `helper`.
 pub fn Dispatcher.add_region(edit self, extent: Extent, helper: ThreadId) -> RegionId fails Misuse {
@@ -164,8 +188,12 @@ pub fn Dispatcher.frame_at(self, space: Space, page: Page) -> Frame? {
 pub fn Dispatcher.request_count(self) -> Int { @requests.size() }
 
 // Handles a running thread's touch of a page in its address space.
-pub fn Dispatcher.fault(edit self, thread: ThreadId, page: Page) -> Outcome
-    fails FaultError | Misuse {
+pub fn Dispatcher.fault(
+  edit self,
+  thread: ThreadId,
+  page: Page,
+  edit events: List<Event>,
+) -> Outcome fails FaultError | Misuse {
   slot = @running_slot_of(thread)
   region = @layout.region_at(@threads.at(slot).space, page) else fail FaultError.unmapped
   state = @regions.at(region).pages.get(page)
@@ -178,11 +206,11 @@ pub fn Dispatcher.fault(edit self, thread: ThreadId, page: Page) -> Outcome
   }
 
   if state is some(:requested(request)) {
-    @park(slot, request)
+    @park(slot, request, edit events)
     return :joined(@threads.id_at(helper))
   }
 
-  @park(slot, @open_request(region, page))
+  @park(slot, @open_request(region, page, @threads.at(slot).urgency), edit events)
   :asked(@threads.id_at(helper))
 }
 
@@ -192,12 +220,12 @@ pub fn Dispatcher.chain(self, thread: ThreadId) -> List<Wait> fails Misuse {
   @chain_from(@slot_of(thread))
 }
 
-// Takes the next message from a running helper's inbox. Each request is received only once, and a
-// helper can have any number in progress.
+// Takes the most urgent message from a running helper's inbox. Each request is received only once,
+// and a helper can have any number in progress.
 pub fn Dispatcher.receive(edit self, helper: ThreadId) -> Request? fails Misuse {
   edit receiver = @threads.at(@running_slot_of(helper))
   slot = try @request_links.pop(edit receiver.inbox)
-  @request_links.push(edit receiver.in_progress, slot, 0)
+  @request_links.push(edit receiver.in_progress, slot, @request_links.urgency(slot))
 
   edit request = @requests.at(slot)
   request.is_received = true
@@ -223,6 +251,7 @@ pub fn Dispatcher.supply(
 
   closed = @close_request(request.id.slot, thread => events.push(:woke(thread, frame)))
   @regions.at(closed.region).pages[closed.page] = :present(frame)
+  @update_urgencies(closed.helper, edit events)
   :accepted
 }
 
@@ -238,6 +267,7 @@ pub fn Dispatcher.refuse(
 
   closed = @close_request(request.id.slot, thread => events.push(:failed(thread, :refused)))
   @regions.at(closed.region).pages.swap_remove(closed.page)
+  @update_urgencies(closed.helper, edit events)
   :accepted
 }
 
@@ -282,15 +312,16 @@ fn Dispatcher.wait(self, thread: Slot, region: Slot, page: Page) -> Wait {
   }
 }
 
-fn Dispatcher.open_request(edit self, region: Slot, page: Page) -> Slot {
+fn Dispatcher.open_request(edit self, region: Slot, page: Page, urgency: Urgency) -> Slot {
   helper = @regions.at(region).helper
   request = @requests.add(Outstanding { region, page, helper }).slot
   @regions.at(region).pages[page] = :requested(request)
-  @request_links.push(edit @threads.at(helper).inbox, request, 0)
+  @request_links.push(edit @threads.at(helper).inbox, request, urgency)
   request
 }
 
-// Ends a request and unparks its waiters. The caller has to update the page's entry.
+// Ends a request and unparks its waiters. The caller has to update the page's entry, and the
+// helper's urgency.
 fn Dispatcher.close_request(edit self, request: Slot, tell: fn(ThreadId)) -> Outstanding {
   var closed = @requests.remove(request)
   @request_links.remove(edit @threads.at(closed.helper).queue_of(closed), request)
@@ -302,9 +333,40 @@ fn Dispatcher.close_request(edit self, request: Slot, tell: fn(ThreadId)) -> Out
   closed
 }
 
-fn Dispatcher.park(edit self, thread: Slot, request: Slot) {
-  @threads.at(thread).parked_on = request
-  @waiter_links.push(edit @requests.at(request).waiters, thread, 0)
+fn Dispatcher.park(edit self, thread: Slot, request: Slot, edit events: List<Event>) {
+  edit parked = @threads.at(thread)
+  parked.parked_on = request
+  @waiter_links.push(edit @requests.at(request).waiters, thread, parked.urgency)
+  @requeue(request)
+  @update_urgencies(@requests.at(request).helper, edit events)
+}
+
+// Moves a request to its place in its helper's queue, after a change to its waiters.
+fn Dispatcher.requeue(edit self, slot: Slot) {
+  request = @requests.at(slot)
+  urgency = @waiter_links.top_urgency(request.waiters)
+  @request_links.change_urgency(edit @threads.at(request.helper).queue_of(request), slot, urgency)
+}
+
+// Works out a thread's urgency afresh, and then that of each helper down its chain, until one stays
+// the same. This ends because no chain is a circle.
+fn Dispatcher.update_urgencies(edit self, first: Slot, edit events: List<Event>) {
+  var slot = first
+  loop {
+    edit thread = @threads.at(slot)
+    lent =
+      max(@request_links.top_urgency(thread.inbox), @request_links.top_urgency(thread.in_progress))
+    urgency = max(thread.own_urgency, lent)
+    if urgency == thread.urgency { return }
+    thread.urgency = urgency
+    parked_on = thread.parked_on
+    events.push(:urgency_changed(@threads.id_at(slot), urgency))
+
+    request = parked_on else return
+    @waiter_links.change_urgency(edit @requests.at(request).waiters, slot, urgency)
+    @requeue(request)
+    slot = @requests.at(request).helper
+  }
 }
 
 fn Thread.has_requests(self) -> Bool { @inbox.first is not none or @in_progress.first is not none }

@@ -73,13 +73,12 @@ pub fn Links.pop(edit self, edit queue: Queue) -> Slot? {
   first
 }
 
-// Gives a member a new urgency, as if it had just arrived. Returns false, and lets it keep its
-// place, if that's the urgency that it already has.
-pub fn Links.change_urgency(edit self, edit queue: Queue, slot: Slot, urgency: Urgency) -> Bool {
-  if @links[slot].urgency == urgency { return false }
+// Gives a member a new urgency, as if it had just arrived. It keeps its place if that's the urgency
+// that it already has.
+pub fn Links.change_urgency(edit self, edit queue: Queue, slot: Slot, urgency: Urgency) {
+  if @links[slot].urgency == urgency { return }
   @remove(edit queue, slot)
   @push(edit queue, slot, urgency)
-  true
 }
 
 pub fn Links.urgency(self, slot: Slot) -> Urgency { @links[slot].urgency }

@@ -28,9 +28,8 @@ test "a queue agrees with a list that's sorted after each step" (steps: List<Ste
   for step in steps {
     match step {
       :place(slot, urgency) => if model.find_where(member => member.0 == slot) is some(at) {
-        is_different = model[at].1 != urgency
-        expect links.change_urgency(edit queue, slot, urgency) == is_different
-        if is_different {
+        links.change_urgency(edit queue, slot, urgency)
+        if model[at].1 != urgency {
           _ = model.remove(at)
           model.push((slot, urgency))
         }

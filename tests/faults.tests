@@ -3,40 +3,40 @@ import ./scene { Scene }
 
 test "threads that fault on one page share a request, and wake together" {
   var s = Scene.new()
-  expect s.kernel.fault(s.ann, 107) == :asked(s.decoder)
-  expect s.kernel.fault(s.bob, 107) == :joined(s.decoder)
+  expect s.fault(s.ann, 107) == :asked(s.decoder)
+  expect s.fault(s.bob, 107) == :joined(s.decoder)
   request = s.kernel.receive(s.decoder) else panic("no message")
   expect request.region == s.scan and request.page == 107 and request.offset == 7
   expect s.kernel.receive(s.decoder) is none and s.kernel.request_count() == 1
 
   expect s.kernel.supply(s.decoder, request, 55, edit s.events) == :accepted
   expect s.events == [:woke(s.ann, 55), :woke(s.bob, 55)]
-  expect s.kernel.fault(s.ann, 107) == :present(55) and s.kernel.request_count() == 0
+  expect s.fault(s.ann, 107) == :present(55) and s.kernel.request_count() == 0
 }
 
 test "a fault joins a request that the helper is already working on" {
   var s = Scene.new()
   _ = s.ask(s.ann, 107)
-  expect s.kernel.fault(s.bob, 107) == :joined(s.decoder)
+  expect s.fault(s.bob, 107) == :joined(s.decoder)
   expect s.kernel.receive(s.decoder) is none
 }
 
 test "the same page number in another address space is another page" {
   var s = Scene.new()
-  stranger = s.kernel.add_thread(1)
-  expect s.kernel.fault(stranger, 107) fails :unmapped
+  stranger = s.kernel.add_thread(1, 0)
+  expect s.fault(stranger, 107) fails :unmapped
   _ = s.kernel.add_region(Extent { space: 1, start: 100, end: 200 }, s.decoder)
   _ = s.ask(s.ann, 107)
-  expect s.kernel.fault(stranger, 107) == :asked(s.decoder)
+  expect s.fault(stranger, 107) == :asked(s.decoder)
 }
 
 test "a refusal fails every waiter, and the next fault asks again" {
   var s = Scene.new()
   request = s.ask(s.ann, 107)
-  _ = s.kernel.fault(s.bob, 107)
+  _ = s.fault(s.bob, 107)
   expect s.kernel.refuse(s.decoder, request, edit s.events) == :accepted
   expect s.events == [:failed(s.ann, :refused), :failed(s.bob, :refused)]
-  expect s.kernel.fault(s.ann, 107) == :asked(s.decoder)
+  expect s.fault(s.ann, 107) == :asked(s.decoder)
 }
 
 test "a second answer is outdated, even once the page has been asked for again" {
@@ -57,7 +57,7 @@ test "evicting a page that's only requested leaves its request alone" {
   var s = Scene.new()
   _ = s.ask(s.ann, 107)
   expect s.kernel.evict(0, each(107, 108, 5)) is none
-  expect s.kernel.fault(s.bob, 107) == :joined(s.decoder)
+  expect s.fault(s.bob, 107) == :joined(s.decoder)
 }
 
 test "only the region's helper can answer" {
@@ -71,6 +71,6 @@ test "only the region's helper can answer" {
 test "a parked thread can't act" {
   var s = Scene.new()
   _ = s.ask(s.ann, 107)
-  expect s.kernel.fault(s.ann, 108) fails :thread_is_parked
+  expect s.fault(s.ann, 108) fails :thread_is_parked
   expect s.kernel.receive(s.ann) fails :thread_is_parked
 }

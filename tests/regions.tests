@@ -2,7 +2,7 @@ import pagefault { Dispatcher, Extent }
 
 test "a region has exactly its own pages, in its own address space" {
   var kernel = Dispatcher.new()
-  helper = kernel.add_thread(0)
+  helper = kernel.add_thread(0, 0)
   scan = kernel.add_region(Extent { space: 1, start: 10, end: 20 }, helper)
   expect kernel.region_at(1, 10) == scan and kernel.region_at(1, 19) == scan
   expect kernel.region_at(1, 9) is none and kernel.region_at(1, 20) is none
@@ -11,7 +11,7 @@ test "a region has exactly its own pages, in its own address space" {
 
 test "regions may touch, but not overlap" {
   var kernel = Dispatcher.new()
-  helper = kernel.add_thread(0)
+  helper = kernel.add_thread(0, 0)
   scan = kernel.add_region(Extent { space: 1, start: 3, end: 6 }, helper)
   extent = Extent { space: 1, start: each(0..9), end: each(0..9) }
   if extent.end <= extent.start {
@@ -26,7 +26,7 @@ test "regions may touch, but not overlap" {
 
 test "one region can cover a whole 64-bit address space of 4 KB pages" {
   var kernel = Dispatcher.new()
-  helper = kernel.add_thread(0)
+  helper = kernel.add_thread(0, 0)
   scan = kernel.add_region(Extent { space: 0xffff_ffff, start: 0, end: 1 << 52 }, helper)
   expect kernel.region_at(0xffff_ffff, (1 << 52) - 1) == scan
 }
