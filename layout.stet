@@ -36,6 +36,8 @@ pub fn Layout.add(edit self, extent: Extent, region: Slot) {
   _ = @extents.put((extent.space, extent.end), Placed { start: extent.start, region })
 }
 
+pub fn Layout.remove(edit self, extent: Extent) { _ = @extents.remove((extent.space, extent.end)) }
+
 fn Layout.first_ending_after(self, space: Space, page: Page) -> Placed? {
   var later = @extents.iter().greater_than((space, page))
   entry = try later.next()

@@ -84,10 +84,14 @@ pub type Event =
   | woke(ThreadId, Frame)
   // The thread is no longer parked, but won't get its page.
   | failed(ThreadId, Reason)
+  // The thread's region was replaced. It can run again, and should touch its page once more.
+  | retry(ThreadId)
+  // The frame's page is gone with its region, so the caller can unmap and free it.
+  | released(Frame)
   // The thread should be scheduled at this urgency from now on.
   | urgency_changed(ThreadId, Urgency)
 
-pub type Reason = refused
+pub type Reason = refused | region_removed
 
 // One link in a chain: a thread needs a page, which this helper has to supply.
 pub data Wait { thread: ThreadId, region: RegionId, page: Page, helper: ThreadId }
@@ -114,6 +118,7 @@ FaultError is Shown {
 // A call that the caller, or the thread that it acts for, shouldn't have made.
 pub type Misuse =
   | unknown_thread
+  | unknown_region
   | thread_is_parked
   | not_the_helper
   | empty_region
@@ -123,6 +128,7 @@ Misuse is Shown {
   fn text(self) -> Text {
     match self {
       :unknown_thread => "there's no such thread"
+      :unknown_region => "there's no such region"
       :thread_is_parked => "a parked thread can't fault, receive or answer"
       :not_the_helper => "the request was sent to another helper"
       :empty_region => "a region needs at least one page"
@@ -169,10 +175,33 @@ pub fn Dispatcher.add_region(edit self, extent: Extent, helper: ThreadId) -> Reg
   helper_slot = @slot_of(helper)
   if extent.end <= extent.start { fail Misuse.empty_region }
   if @layout.overlapping(extent) is some(other) { fail Misuse.overlaps(@regions.id_at(other)) }
+  @open_region(extent, helper_slot)
+}
 
-  region = @regions.add(Region { extent, helper: helper_slot })
-  @layout.add(extent, region.slot)
-  region
+// Fails the threads that wait on a region and releases its frames. Any answer that's still to come
+// will be outdated.
+pub fn Dispatcher.remove_region(edit self, region: RegionId, edit events: List<Event>)
+    fails Misuse {
+  if not @regions.has(region) { fail Misuse.unknown_region }
+
+  closed = @close_region(region.slot, edit events, thread => :failed(thread, :region_removed))
+  @update_urgencies(closed.helper, edit events)
+}
+
+// Swaps a region for an empty one with the same extent and a new id. The helper may be the same
+// one. This is like removing the region, except that its waiters are told to retry.
+pub fn Dispatcher.replace_region(
+  edit self,
+  region: RegionId,
+  helper: ThreadId,
+  edit events: List<Event>,
+) -> RegionId fails Misuse {
+  if not @regions.has(region) { fail Misuse.unknown_region }
+  helper_slot = @slot_of(helper)
+
+  closed = @close_region(region.slot, edit events, thread => :retry(thread))
+  @update_urgencies(closed.helper, edit events)
+  @open_region(closed.extent, helper_slot)
 }
 
 pub fn Dispatcher.region_at(self, space: Space, page: Page) -> RegionId? {
@@ -272,7 +301,9 @@ pub fn Dispatcher.refuse(
 }
 
 // Whether an answer is still wanted. A helper can ask before it starts on a slow page.
-pub fn Dispatcher.is_outstanding(self, request: Request) -> Bool { @requests.has(request.id) }
+pub fn Dispatcher.is_outstanding(self, request: Request) -> Bool {
+  @regions.has(request.region) and @requests.has(request.id)
+}
 
 // Makes a page missing again, and returns its frame. Does nothing if the page isn't present.
 pub fn Dispatcher.evict(edit self, space: Space, page: Page) -> Frame? {
@@ -310,6 +341,31 @@ fn Dispatcher.wait(self, thread: Slot, region: Slot, page: Page) -> Wait {
     page,
     helper: @threads.id_at(@regions.at(region).helper),
   }
+}
+
+fn Dispatcher.open_region(edit self, extent: Extent, helper: Slot) -> RegionId {
+  region = @regions.add(Region { extent, helper })
+  @layout.add(extent, region.slot)
+  region
+}
+
+// Ends a region and all of its requests. The caller has to update the helper's urgency.
+fn Dispatcher.close_region(
+  edit self,
+  region: Slot,
+  edit events: List<Event>,
+  event_for: fn(ThreadId) -> Event,
+) -> Region {
+  closed = @regions.remove(region)
+  @layout.remove(closed.extent)
+  for _, state in closed.pages {
+    match state {
+      :present(frame) => events.push(:released(frame))
+      :requested(request) => _ = @close_request(request, thread => events.push(event_for(thread)))
+    }
+  }
+
+  closed
 }
 
 fn Dispatcher.open_request(edit self, region: Slot, page: Page, urgency: Urgency) -> Slot {
