@@ -31,6 +31,7 @@ pub type Thread {
   // As a helper, the outstanding requests that it has yet to receive, and those that it has.
   inbox: Queue = Queue.new(),
   in_progress: Queue = Queue.new(),
+  served_regions: Queue = Queue.new(),
 }
 
 // `pages` is both the page table and the hashed wait queue. A page has one entry, so it can't have
@@ -55,6 +56,7 @@ pub type Dispatcher {
   layout: Layout,
   waiter_links: Links,
   request_links: Links,
+  region_links: Links,
 }
 
 // The message that asks a helper for a page. The helper gives it back with its answer.
@@ -91,7 +93,7 @@ pub type Event =
   // The thread should be scheduled at this urgency from now on.
   | urgency_changed(ThreadId, Urgency)
 
-pub type Reason = refused | region_removed
+pub type Reason = refused | region_removed | helper_removed | interrupted
 
 // One link in a chain: a thread needs a page, which this helper has to supply.
 pub data Wait { thread: ThreadId, region: RegionId, page: Page, helper: ThreadId }
@@ -145,12 +147,34 @@ pub fn Dispatcher.new() -> Dispatcher {
     layout: Layout.new(),
     waiter_links: Links.new(),
     request_links: Links.new(),
+    region_links: Links.new(),
   }
 }
 
 // Adds a running thread. Any thread can be a helper, for its own address space or another.
 pub fn Dispatcher.add_thread(edit self, space: Space, urgency: Urgency) -> ThreadId {
   @threads.add(Thread { space, own_urgency: urgency, urgency })
+}
+
+// Removes a thread, running or parked, along with every region that it's the helper of. There's no
+// event for the thread itself.
+pub fn Dispatcher.remove_thread(edit self, thread: ThreadId, edit events: List<Event>)
+    fails Misuse {
+  slot = @slot_of(thread)
+  if @threads.at(slot).parked_on is some(request) { @stop_waiting(slot, request, edit events) }
+  while @threads.at(slot).served_regions.first is some(region) {
+    _ = @close_region(region, edit events, waiter => :failed(waiter, :helper_removed))
+  }
+
+  _ = @threads.remove(slot)
+}
+
+// Ends a thread's wait early, as for a signal or a time limit. Does nothing if it's running.
+pub fn Dispatcher.interrupt(edit self, thread: ThreadId, edit events: List<Event>) fails Misuse {
+  slot = @slot_of(thread)
+  request = @threads.at(slot).parked_on else return
+  events.push(:failed(thread, :interrupted))
+  @stop_waiting(slot, request, edit events)
 }
 
 // The urgency to schedule a thread at, counting what it has been lent.
@@ -346,6 +370,7 @@ fn Dispatcher.wait(self, thread: Slot, region: Slot, page: Page) -> Wait {
 fn Dispatcher.open_region(edit self, extent: Extent, helper: Slot) -> RegionId {
   region = @regions.add(Region { extent, helper })
   @layout.add(extent, region.slot)
+  @region_links.push(edit @threads.at(helper).served_regions, region.slot, 0)
   region
 }
 
@@ -358,6 +383,7 @@ fn Dispatcher.close_region(
 ) -> Region {
   closed = @regions.remove(region)
   @layout.remove(closed.extent)
+  @region_links.remove(edit @threads.at(closed.helper).served_regions, region)
   for _, state in closed.pages {
     match state {
       :present(frame) => events.push(:released(frame))
@@ -395,6 +421,23 @@ fn Dispatcher.park(edit self, thread: Slot, request: Slot, edit events: List<Eve
   @waiter_links.push(edit @requests.at(request).waiters, thread, parked.urgency)
   @requeue(request)
   @update_urgencies(@requests.at(request).helper, edit events)
+}
+
+// A request that nobody wants is withdrawn, unless the helper has received it. Then it has to stay,
+// or the next fault would ask for a page that's already being worked on.
+fn Dispatcher.stop_waiting(edit self, thread: Slot, slot: Slot, edit events: List<Event>) {
+  @threads.at(thread).parked_on = none
+  edit request = @requests.at(slot)
+  @waiter_links.remove(edit request.waiters, thread)
+  helper = request.helper
+  if request.is_received or request.waiters.first is not none {
+    @requeue(slot)
+  } else {
+    closed = @close_request(slot, _ => {})
+    @regions.at(closed.region).pages.swap_remove(closed.page)
+  }
+
+  @update_urgencies(helper, edit events)
 }
 
 // Moves a request to its place in its helper's queue, after a change to its waiters.
