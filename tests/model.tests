@@ -1,0 +1,187 @@
+// A plain dispatcher, written from the rules. It keeps flat lists, searches them from the start and
+// works urgencies out from nothing. It borrows the real one's ids as names, and calls none of its
+// code.
+
+import pagefault { Answer, Event, Extent, FaultError, Misuse, Outcome, RegionId, ThreadId, Wait }
+
+pub data Thread { id: ThreadId, space: u32, own_urgency: u8 }
+pub data Region { id: RegionId, extent: Extent, helper: ThreadId }
+pub data Present { region: RegionId, page: Size, frame: u64 }
+pub data Asked { number: Int, region: RegionId, page: Size, helper: ThreadId, is_received: Bool }
+
+pub data Model {
+  threads: List<Thread> = [],
+  regions: List<Region> = [],
+  present: List<Present> = [],
+  asked: List<Asked> = [],
+  waits: List<Wait> = [],
+  next_number: Int = 0,
+  events: List<Event> = [],
+}
+
+pub fn Model.thread(self, id: ThreadId) -> Thread {
+  @threads.first_where(thread => thread.id == id) else fail Misuse.unknown_thread
+}
+
+fn Model.check_running(self, id: ThreadId) {
+  _ = @thread(id)
+  if @waits.any(wait => wait.thread == id) { fail Misuse.thread_is_parked }
+}
+
+pub fn Model.region_at(self, space: u32, page: Size) -> Region? {
+  @regions.first_where(r => r.extent.space == space and r.extent.start <= page < r.extent.end)
+}
+
+pub fn Model.frame_at(self, space: u32, page: Size) -> u64? {
+  region = try @region_at(space, page)
+  @present.first_where(p => p.region == region.id and p.page == page)?.frame
+}
+
+pub fn Model.chain(self, first: ThreadId) -> List<Wait> {
+  var chain = List<Wait>(), thread = first
+  while @waits.first_where(wait => wait.thread == thread) is some(wait) {
+    expect not chain.has(wait)
+    chain.push(wait)
+    thread = wait.helper
+  }
+
+  chain
+}
+
+pub fn Model.urgency(self, id: ThreadId) -> u8 {
+  lenders = @threads.filter(t => t.id == id or @chain(t.id).any(wait => wait.helper == id))
+  lenders.map(thread => thread.own_urgency).max() else panic("a thread counts itself")
+}
+
+fn Model.waits_for(self, asked: Asked) -> List<Wait> {
+  @waits.filter(wait => wait.region == asked.region and wait.page == asked.page)
+}
+
+fn Model.request_urgency(self, asked: Asked) -> u8 {
+  @waits_for(asked).map(wait => @urgency(wait.thread)).max() else 0
+}
+
+// Ends a step. It reports each urgency that changed, and sends whatever changed to the back.
+pub fn Model.settle(edit self, before: Model) {
+  changed = @threads
+    .map(thread => thread.id)
+    .filter(id => before.threads.any(t => t.id == id) and before.urgency(id) != @urgency(id))
+  for id in changed { @events.push(:urgency_changed(id, @urgency(id))) }
+  @waits = @waits.sorted_by(wait => changed.has(wait.thread))
+  @asked = @asked.sorted_by(asked => before.request_urgency(asked) != @request_urgency(asked))
+}
+
+pub fn Model.set_urgency(edit self, id: ThreadId, urgency: u8) {
+  _ = @thread(id)
+  for edit thread in @threads {
+    if thread.id == id { thread.own_urgency = urgency }
+  }
+}
+
+pub fn Model.check_new_region(self, extent: Extent, helper: ThreadId) {
+  _ = @thread(helper)
+  if extent.start >= extent.end { fail Misuse.empty_region }
+  for page in extent.start..extent.end {
+    if @region_at(extent.space, page) is some(other) { fail Misuse.overlaps(other.id) }
+  }
+}
+
+pub fn Model.region(self, id: RegionId) -> Region {
+  @regions.first_where(region => region.id == id) else fail Misuse.unknown_region
+}
+
+pub fn Model.remove_region(edit self, id: RegionId, event_for: fn(ThreadId) -> Event) {
+  _ = @region(id)
+  for p in @present.filter(p => p.region == id) { @events.push(:released(p.frame)) }
+  for wait in @waits.filter(wait => wait.region == id) { @events.push(event_for(wait.thread)) }
+  @present.retain(p => p.region != id)
+  @waits.retain(wait => wait.region != id)
+  @asked.retain(asked => asked.region != id)
+  @regions.retain(region => region.id != id)
+}
+
+pub fn Model.fault(edit self, thread: ThreadId, page: Size) -> Outcome {
+  @check_running(thread)
+  space = @thread(thread).space
+  region = @region_at(space, page) else fail FaultError.unmapped
+  if @frame_at(space, page) is some(frame) { return :present(frame) }
+
+  wait = Wait { thread, region: region.id, page, helper: region.helper }
+  chain = [wait] + @chain(region.helper)
+  if chain.any(link => link.helper == thread) { fail FaultError.circle(chain) }
+
+  @waits.push(wait)
+  if @asked.any(asked => asked.region == region.id and asked.page == page) {
+    return :joined(region.helper)
+  }
+
+  @asked.push(Asked {
+    number: @next_number,
+    region: region.id,
+    page,
+    helper: region.helper,
+    is_received: false,
+  })
+
+  @next_number += 1
+  :asked(region.helper)
+}
+
+pub fn Model.receive(edit self, helper: ThreadId) -> Asked? {
+  @check_running(helper)
+  inbox = @asked.filter(asked => asked.helper == helper and not asked.is_received)
+  next: Asked = try inbox.sorted_by(asked => -Int(@request_urgency(asked))).first()
+  for edit asked in @asked {
+    if asked.number == next.number { asked.is_received = true }
+  }
+
+  next
+}
+
+// An answer with no frame is a refusal.
+pub fn Model.answer(edit self, helper: ThreadId, number: Int, frame: u64?) -> Answer {
+  asked: Asked = @asked.first_where(each => each.number == number) else return :outdated
+  @check_running(helper)
+  if helper != asked.helper { fail Misuse.not_the_helper }
+
+  for wait in @waits_for(asked).sorted_by(wait => -Int(@urgency(wait.thread))) {
+    @events.push(
+      if frame is some(f) { :woke(wait.thread, f) } else { :failed(wait.thread, :refused) }
+    )
+    @waits.retain(other => other != wait)
+  }
+
+  if frame is some(f) {
+    @present.push(Present { region: asked.region, page: asked.page, frame: f })
+  }
+
+  @asked.retain(other => other.number != number)
+  :accepted
+}
+
+pub fn Model.evict(edit self, space: u32, page: Size) -> u64? {
+  frame = try @frame_at(space, page)
+  @present.retain(p => p.frame != frame)
+  frame
+}
+
+pub fn Model.interrupt(edit self, id: ThreadId) {
+  _ = @thread(id)
+  if @waits.any(wait => wait.thread == id) { @events.push(:failed(id, :interrupted)) }
+  @stop_waiting(id)
+}
+
+pub fn Model.remove_thread(edit self, id: ThreadId) {
+  _ = @thread(id)
+  @stop_waiting(id)
+  for region in @regions.filter(region => region.helper == id) {
+    @remove_region(region.id, waiter => :failed(waiter, :helper_removed))
+  }
+
+  @threads.retain(thread => thread.id != id)
+}
+
+fn Model.stop_waiting(edit self, id: ThreadId) {
+  @waits.retain(wait => wait.thread != id)
+  @asked = @asked.filter(asked => asked.is_received or not @waits_for(asked).is_empty())
+}

@@ -1,0 +1,222 @@
+// Has many threads fault, answer, come and go in a random order, in the real dispatcher and in the
+// model. The world is small, so that they keep running into each other.
+
+import pagefault { Dispatcher, Event, Extent, RegionId, Request, ThreadId }
+import random
+import ./model { Model }
+
+const page_count = 12
+
+table Move       | weight: Int {
+  add_thread     | 4
+  remove_thread  | 1
+  set_urgency    | 6
+  interrupt      | 2
+  add_region     | 10
+  remove_region  | 1
+  replace_region | 1
+  fault          | 30
+  receive        | 12
+  supply         | 6
+  refuse         | 3
+  evict          | 8
+}
+
+data Message { request: Request, number: Int, helper: ThreadId }
+
+// The lists of ids and messages keep those that have gone stale, so that they're tried too.
+data Run {
+  rng: random.Rng,
+  kernel: Dispatcher,
+  model: Model = Model {},
+  events: List<Event> = [],
+  threads: List<ThreadId> = [],
+  regions: List<RegionId> = [],
+  messages: List<Message> = [],
+  next_frame: u64 = 0,
+  seen: Set<Text> = Set(),
+}
+
+// A call's result or its failure, as text that can be compared.
+fn shown<T: Shown, E: Shown>(call: fn() -> T fails E) -> Text {
+  "{call()}" catch e { "{e}" }
+}
+
+// The same, for a call that has no result.
+fn ending<E: Shown>(call: fn() fails E) -> Text {
+  call() catch e { return "{e}" }
+  "done"
+}
+
+fn Run.pick_thread(edit self) -> ThreadId {
+  live = @model.threads.map(thread => thread.id)
+  choices = if live.is_empty() or @rng.below(20) == 0 { @threads } else { live }
+  choices[@rng.below(choices.size)]
+}
+
+fn Run.pick_space(edit self) -> u32 {
+  if @rng.below(8) == 0 { 1 } else { 0 }
+}
+
+fn Run.pick_urgency(edit self) -> u8 { [u8(0), 0, 1, 1, 2, 255][@rng.below(6)] }
+
+fn Run.add_thread(edit self) {
+  space = @pick_space()
+  own_urgency = @pick_urgency()
+  id = @kernel.add_thread(space, own_urgency)
+  expect not @threads.has(id)
+  @threads.push(id)
+  @model.threads.push(model.Thread { id, space, own_urgency })
+}
+
+fn Run.note_region(edit self, id: RegionId, extent: Extent, helper: ThreadId) {
+  expect not @regions.has(id)
+  @regions.push(id)
+  @model.regions.push(model.Region { id, extent, helper })
+}
+
+// Makes one call of each dispatcher, and expects the same result or the same failure.
+fn Run.make(edit self, move: Move) {
+  thread = @pick_thread()
+  space = @pick_space()
+  page = @rng.below(page_count)
+  match move {
+    :add_thread => if @model.threads.size < 10 { @add_thread() }
+    :remove_thread => {
+      expected = ending(() => @model.remove_thread(thread))
+      expect ending(() => @kernel.remove_thread(thread, edit @events)) == expected
+    }
+    :set_urgency => {
+      urgency = @pick_urgency()
+      expected = ending(() => @model.set_urgency(thread, urgency))
+      expect ending(() => @kernel.set_urgency(thread, urgency, edit @events)) == expected
+    }
+    :interrupt => {
+      expected = ending(() => @model.interrupt(thread))
+      expect ending(() => @kernel.interrupt(thread, edit @events)) == expected
+    }
+    :add_region => @add_region(space, page, thread)
+    :remove_region => @remove_region()
+    :replace_region => @replace_region(thread)
+    :fault => {
+      outcome = shown(() => @kernel.fault(thread, page, edit @events))
+      expect outcome == shown(() => @model.fault(thread, page))
+      if outcome.contains("circle") { @seen.add("circle of {outcome.count("needs")}") }
+    }
+    :receive => @receive(thread)
+    :supply => @answer(thread, @next_frame)
+    :refuse => @answer(thread, none)
+    :evict => expect @kernel.evict(space, page) == @model.evict(space, page)
+  }
+}
+
+fn Run.add_region(edit self, space: u32, start: Size, helper: ThreadId) {
+  extent = Extent { space, start, end: min(start + @rng.below(4), page_count) }
+  expected = ending(() => @model.check_new_region(extent, helper))
+  expect ending(() => @note_region(@kernel.add_region(extent, helper), extent, helper)) == expected
+}
+
+fn Run.remove_region(edit self) {
+  region: RegionId = @rng.choice(@regions.last_items(8)) else return
+  expected = ending(() => @model.remove_region(region, id => :failed(id, :region_removed)))
+  expect ending(() => @kernel.remove_region(region, edit @events)) == expected
+}
+
+fn Run.replace_region(edit self, helper: ThreadId) {
+  region: RegionId = @rng.choice(@regions.last_items(8)) else return
+  expected = ending(() => _ = (@model.region(region), @model.thread(helper)))
+  expect expected == ending(() => {
+    replacement = @kernel.replace_region(region, helper, edit @events)
+    extent = @model.region(region).extent
+    @model.remove_region(region, id => :retry(id))
+    @note_region(replacement, extent, helper)
+  })
+}
+
+fn Run.receive(edit self, helper: ThreadId) {
+  expected = @model.receive(helper) catch e {
+    expect @kernel.receive(helper) fails e
+    return
+  }
+
+  received = @kernel.receive(helper)
+  expect (received is none) == (expected is none)
+  (some(request), some(asked)) = (received, expected) else return
+  expect request.region == asked.region and request.page == asked.page
+  expect request.offset == asked.page - @model.region(asked.region).extent.start
+  @messages.push(Message { request, number: asked.number, helper })
+}
+
+fn Run.answer(edit self, stranger: ThreadId, frame: u64?) {
+  message: Message = @rng.choice(@messages.last_items(6)) else return
+  helper = if @rng.below(10) == 0 { stranger } else { message.helper }
+  @next_frame += 1
+  answer = shown(() => match frame {
+    some(f) => @kernel.supply(helper, message.request, f, edit @events)
+    none => @kernel.refuse(helper, message.request, edit @events)
+  })
+
+  expect answer == shown(() => @model.answer(helper, message.number, frame))
+  if not @model.regions.any(r => r.id == message.request.region) { @seen.add("late answer") }
+}
+
+fn Run.step(edit self, move: Move) {
+  before = copy @model
+  @make(move)
+  @model.settle(before)
+
+  // Only the waiters of one request are promised an order.
+  expect @events.size == @model.events.size and @model.events.all(event => @events.has(event))
+  if move is :supply | :refuse {
+    expect @events.filter(e => e is not :urgency_changed(_, _))
+      == @model.events.filter(e => e is not :urgency_changed(_, _))
+  }
+
+  if @events.count(e => e is :woke(_, _)) >= 3 { @seen.add("three woken") }
+  if @events.count(e => e is :urgency_changed(_, _)) >= 4 { @seen.add("lent down a long chain") }
+  @events.clear()
+  @model.events.clear()
+
+  expect @kernel.request_count() == @model.asked.size
+  for thread in @model.threads {
+    expect @kernel.chain(thread.id) == @model.chain(thread.id)
+    expect @kernel.urgency(thread.id) == @model.urgency(thread.id)
+  }
+
+  for space in [u32(0), 1] {
+    for page in 0..page_count {
+      expect @kernel.region_at(space, page) == @model.region_at(space, page)?.id
+      expect @kernel.frame_at(space, page) == @model.frame_at(space, page)
+    }
+  }
+
+  for message in @messages.last_items(6) {
+    expect @kernel.is_outstanding(message.request)
+      == @model.asked.any(a => a.number == message.number)
+  }
+}
+
+// Returns which of the rarer situations came up.
+fn run(seed: u64, steps: Int) -> Set<Text> {
+  moves = Move.all.flat_map(move => List.filled(move.weight, move))
+  var world = Run { rng: random.new(seed), kernel: Dispatcher.new() }
+  for _ in 0..6 { world.add_thread() }
+  for _ in 0..steps { world.step(moves[world.rng.below(moves.size)]) }
+  world.seen
+}
+
+test "a short run agrees with the model" (seed: u64) { _ = run(seed, 150) }
+
+test "a long run agrees with the model, and reaches the hard cases" {
+  set_time_limit(120s)
+  seen = run(1, 20_000)
+  for wanted in [
+    "circle of 1",
+    "circle of 4",
+    "late answer",
+    "three woken",
+    "lent down a long chain",
+  ] {
+    expect seen.has(wanted)
+  }
+}
