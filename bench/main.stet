@@ -1,0 +1,128 @@
+// Times the dispatcher at full size. Each load also checks that it got the right answers.
+
+import pagefault { Dispatcher, Event, Extent, FaultError, Misuse, ThreadId }
+import random
+
+// A scan of 16 GB, in pages of 4 KB.
+const scan_pages = 1 << 22
+const crowd_size = 1_000_000
+
+fn timed(what: Str, count: Int, work: fn() fails FaultError | Misuse) {
+  start = Clock.monotonic()
+  work()
+  nanoseconds = (Clock.monotonic() - start).float_seconds() * 1e9 / F64(count)
+  Console.print("{nanoseconds.to_fixed(0).pad_start(6)} ns each: {count.with_commas()} {what}")
+}
+
+fn check(is_right: Bool) {
+  if not is_right { panic("the dispatcher gave a wrong answer") }
+}
+
+fn supply_next(edit kernel: Dispatcher, helper: ThreadId, edit events: List<Event>) {
+  request = kernel.receive(helper) else panic("the helper has been asked")
+  check(kernel.supply(helper, request, u64(request.page), edit events) == :accepted)
+}
+
+// One reader pages in a scan that's split into equal regions, and then touches it at random.
+fn page_in(region_count: Int) {
+  require region_count > 0
+
+  var kernel = Dispatcher.new(), events = List<Event>(), rng = random.new(1)
+  reader = kernel.add_thread(0, 9)
+  helper = kernel.add_thread(1, 0)
+  size = scan_pages / region_count
+  for start in 0..scan_pages by size {
+    _ = kernel.add_region(Extent { space: 0, start, end: start + size }, helper)
+  }
+
+  place = "in {region_count.with_noun("region", "regions")}"
+  timed("pages faulted, received and supplied, {place}", scan_pages, () => {
+    for page in 0..scan_pages {
+      check(kernel.fault(reader, page, edit events) == :asked(helper))
+      supply_next(edit kernel, helper, edit events)
+      events.clear()
+    }
+  })
+
+  timed("random touches of present pages, {place}", scan_pages, () => {
+    for _ in 0..scan_pages {
+      page = rng.below(scan_pages)
+      check(kernel.fault(reader, page, edit events) == :present(u64(page)))
+    }
+  })
+}
+
+// The same, with only the latest 1,024 pages kept in memory.
+fn scroll() {
+  var kernel = Dispatcher.new(), events = List<Event>()
+  reader = kernel.add_thread(0, 9)
+  helper = kernel.add_thread(1, 0)
+  _ = kernel.add_region(Extent { space: 0, start: 0, end: scan_pages }, helper)
+  timed("pages faulted, received, supplied and evicted", scan_pages, () => {
+    for page in 0..scan_pages {
+      check(kernel.fault(reader, page, edit events) == :asked(helper))
+      supply_next(edit kernel, helper, edit events)
+      events.clear()
+      if page >= 1024 { check(kernel.evict(0, page - 1024) == u64(page - 1024)) }
+    }
+  })
+}
+
+// A crowd of threads with random urgencies all wait on one page, and then each on its own.
+fn crowd(urgency_count: Int) {
+  var kernel = Dispatcher.new(), events = List<Event>(), rng = random.new(2)
+  helper = kernel.add_thread(1, 0)
+  scan = kernel.add_region(Extent { space: 0, start: 0, end: scan_pages }, helper)
+  threads = List.filled_by(crowd_size, _ => kernel.add_thread(0, u8(rng.below(urgency_count))))
+
+  timed("threads of {urgency_count} urgencies parked on one page and woken", crowd_size, () => {
+    for thread in threads { _ = kernel.fault(thread, 0, edit events) }
+    check(kernel.request_count() == 1)
+    supply_next(edit kernel, helper, edit events)
+  })
+
+  check(events.count(event => event is :woke(_, _)) == crowd_size)
+  events.clear()
+  timed("of those parked on their own pages, and the region removed", crowd_size, () => {
+    for i, thread in threads { _ = kernel.fault(thread, i + 1, edit events) }
+    check(kernel.request_count() == crowd_size)
+    kernel.remove_region(scan, edit events)
+  })
+
+  check(events.count(event => event is :failed(_, _)) == crowd_size)
+}
+
+// Helper i supplies page i, and waits for page i - 1.
+fn long_chain() {
+  var kernel = Dispatcher.new(), events = List<Event>()
+  helpers = List.filled_by(crowd_size, _ => kernel.add_thread(0, 0))
+  timed("regions added, and their helpers parked in one chain", crowd_size, () => {
+    for page, helper in helpers {
+      _ = kernel.add_region(Extent { space: 0, start: page, end: page + 1 }, helper)
+      if page > 0 { _ = kernel.fault(helper, page - 1, edit events) }
+    }
+  })
+
+  timed("helpers lent urgency down that chain", crowd_size, () => {
+    kernel.set_urgency(helpers[crowd_size - 1], 9, edit events)
+    check(kernel.urgency(helpers[0]) == 9)
+  })
+
+  timed("helpers named in a circle", crowd_size, () => {
+    var named = 0
+    _ = kernel.fault(helpers[0], crowd_size - 1, edit events) catch FaultError.circle(waits) {
+      named = waits.size
+    }
+
+    check(named == crowd_size)
+  })
+}
+
+fn main() {
+  page_in(1)
+  page_in(1 << 16)
+  scroll()
+  crowd(4)
+  crowd(256)
+  long_chain()
+}
