@@ -12,6 +12,10 @@ pub type Page = Size
 // The pages from `start` up to, but not including, `end`.
 pub data Extent { space: Space, start: Page, end: Page }
 
+pub fn Extent.has(self, space: Space, page: Page) -> Bool {
+  space == @space and @start <= page < @end
+}
+
 type Placed { start: Page, region: Slot }
 
 // Extents never overlap, and are keyed by where they end. So the only one that can hold a page is

@@ -27,6 +27,7 @@ pub type Thread {
   own_urgency: Urgency,
   urgency: Urgency,  // Its own, or that of its most urgent request if that's higher.
   parked_on: Slot? = none,
+  last_region: Slot = 0,  // Only a guess at where its next fault will be.
 
   // As a helper, the outstanding requests that it has yet to receive, and those that it has.
   inbox: Queue = Queue.new(),
@@ -248,7 +249,7 @@ pub fn Dispatcher.fault(
   edit events: List<Event>,
 ) -> Outcome fails FaultError | Misuse {
   slot = @running_slot_of(thread)
-  region = @layout.region_at(@threads.at(slot).space, page) else fail FaultError.unmapped
+  region = @find_region(@threads.at(slot), page) else fail FaultError.unmapped
   state = @regions.at(region).pages.get(page)
   if state is some(:present(frame)) { return :present(frame) }
 
@@ -258,6 +259,7 @@ pub fn Dispatcher.fault(
     fail FaultError.circle([@wait(slot, region, page)] + @chain_from(helper))
   }
 
+  @threads.at(slot).last_region = region
   if state is some(:requested(request)) {
     @park(slot, request, edit events)
     return :joined(@threads.id_at(helper))
@@ -335,6 +337,15 @@ pub fn Dispatcher.evict(edit self, space: Space, page: Page) -> Frame? {
   :present(frame) = try pages.get(page) else return none
   pages.swap_remove(page)
   frame
+}
+
+fn Dispatcher.find_region(self, thread: Thread, page: Page) -> Slot? {
+  // The slot may hold another region by now, but regions don't overlap, so a hit is always right.
+  if @regions.get(thread.last_region) is some(guess) and guess.extent.has(thread.space, page) {
+    return thread.last_region
+  }
+
+  @layout.region_at(thread.space, page)
 }
 
 // Whether a helper is the given running thread, or waits on it through any number of others.

@@ -40,6 +40,8 @@ pub fn Pool.has(self, id: Id<T>) -> Bool {
   @cells.get(id.slot) is some(cell) and cell.serial == id.serial and cell.record is not none
 }
 
+pub fn Pool.get(self, slot: Slot) -> read T? { try (try @cells.get(slot)).record }
+
 pub fn Pool.at(self, slot: Slot) -> edit T {
   @cells[slot].record else panic("a linked slot is in use")
 }
