@@ -1,0 +1,118 @@
+// A manuscript viewer in miniature. A decoder supplies the pages of a huge scan, and reads them
+// from a compressed file, whose pages a disk driver supplies.
+
+import pagefault { Dispatcher, Event, Extent, FaultError, Request, ThreadId, Wait }
+
+const viewer_space = 1
+const helper_space = 2
+
+type Machine {
+  kernel: Dispatcher,
+  events: List<Event> = [],
+  names: Map<ThreadId, Text> = Map(),
+  next_frame: u64 = 0,
+}
+
+fn Machine.start(edit self, name: Str, space: u32, urgency: u8) -> ThreadId {
+  thread = @kernel.add_thread(space, urgency)
+  @names[thread] = name
+  thread
+}
+
+// What a kernel's trap handler would do.
+fn Machine.touch(edit self, thread: ThreadId, page: Size) {
+  Console.print("{@names[thread]} touches page {page}")
+  outcome = @kernel.fault(thread, page, edit @events) catch FaultError(problem) {
+    match problem {
+      :unmapped => Console.print("  that fails: no region has the page")
+      :circle(waits) => Console.print("  that would be a circle: {@describe(waits)}")
+    }
+
+    return
+  }
+
+  match outcome {
+    :present(frame) => Console.print("  it's in frame {frame}")
+    :asked(helper) => Console.print("  parked, and {@names[helper]} is asked for it")
+    :joined(helper) => Console.print("  parked, and {@names[helper]} has been asked already")
+  }
+
+  @handle_events()
+}
+
+fn Machine.receive(edit self, helper: ThreadId) -> Request {
+  request = @kernel.receive(helper) else panic("the story has just asked this helper")
+  Console.print("{@names[helper]} starts on page {request.page}")
+  request
+}
+
+fn Machine.supply(edit self, helper: ThreadId, request: Request) {
+  Console.print("{@names[helper]} supplies page {request.page}")
+  match @kernel.supply(helper, request, @next_frame, edit @events) {
+    :accepted => @next_frame += 1
+    :outdated => Console.print("  too late, so frame {@next_frame} stays free")
+  }
+
+  @handle_events()
+}
+
+// A kernel would update its run queue and its page tables here.
+fn Machine.handle_events(edit self) {
+  for event in @events {
+    Console.print(match event {
+      :woke(thread, frame) => "  {@names[thread]} wakes with frame {frame}"
+      :failed(thread, reason) => "  {@names[thread]} fails: {reason}"
+      :retry(thread) => "  {@names[thread]} has to try again"
+      :released(frame) => "  frame {frame} is released"
+      :urgency_changed(thread, urgency) => "  {@names[thread]} now has urgency {urgency}"
+    })
+  }
+
+  @events.clear()
+}
+
+fn Machine.describe(self, waits: [Wait]) -> Text {
+  waits.map(wait => "{@names[wait.thread]} waits on {@names[wait.helper]}").join(", ")
+}
+
+fn main() {
+  var machine = Machine { kernel: Dispatcher.new() }
+  screen = machine.start("screen", viewer_space, 9)
+  thumbnails = machine.start("thumbnails", viewer_space, 3)
+  decoder = machine.start("decoder", helper_space, 1)
+  disk = machine.start("disk", helper_space, 1)
+
+  // The scan has 16 GB of pages. Nothing is stored for those that nobody touches.
+  scan = machine.kernel.add_region(Extent { space: viewer_space, start: 0, end: 1 << 22 }, decoder)
+  _ = machine.kernel.add_region(Extent { space: helper_space, start: 0, end: 1000 }, disk)
+  _ = machine.kernel.add_region(Extent { space: helper_space, start: 1000, end: 2000 }, decoder)
+
+  Console.print("== Two threads want the same page")
+  machine.touch(thumbnails, 70_000)
+  machine.touch(screen, 70_000)
+  picture = machine.receive(decoder)
+
+  Console.print("\n== The decoder faults too")
+  machine.touch(decoder, 17)
+  Console.print("  the chain is: {machine.describe(machine.kernel.chain(screen))}")
+  block = machine.receive(disk)
+
+  Console.print("\n== The disk driver strays into the decoder's region")
+  machine.touch(disk, 1500)
+
+  Console.print("\n== The answers come back")
+  machine.supply(disk, block)
+  machine.supply(decoder, picture)
+  machine.touch(screen, 70_000)
+
+  Console.print("\n== The reader opens another manuscript while a page is being decoded")
+  machine.touch(screen, 70_001)
+  late = machine.receive(decoder)
+  Console.print("the scan is replaced")
+  _ = machine.kernel.replace_region(scan, decoder, edit machine.events)
+  machine.handle_events()
+  machine.touch(screen, 70_001)
+  machine.supply(decoder, late)
+  fresh = machine.receive(decoder)
+  machine.supply(decoder, fresh)
+}
