@@ -89,8 +89,8 @@ pub type Event =
   | failed(ThreadId, Reason)
   // The thread's region was replaced. It can run again, and should touch its page once more.
   | retry(ThreadId)
-  // The frame's page is gone with its region, so the caller can unmap and free it.
-  | released(Frame)
+  // This page is gone with its region, so the caller should unmap it and can free its frame.
+  | released(Space, Page, Frame)
   // The thread should be scheduled at this urgency from now on.
   | urgency_changed(ThreadId, Urgency)
 
@@ -395,9 +395,9 @@ fn Dispatcher.close_region(
   closed = @regions.remove(region)
   @layout.remove(closed.extent)
   @region_links.remove(edit @threads.at(closed.helper).served_regions, region)
-  for _, state in closed.pages {
+  for page, state in closed.pages {
     match state {
-      :present(frame) => events.push(:released(frame))
+      :present(frame) => events.push(:released(closed.extent.space, page, frame))
       :requested(request) => _ = @close_request(request, thread => events.push(event_for(thread)))
     }
   }

@@ -63,7 +63,7 @@ fn Machine.handle_events(edit self) {
       :woke(thread, frame) => "  {@names[thread]} wakes with frame {frame}"
       :failed(thread, reason) => "  {@names[thread]} fails: {reason}"
       :retry(thread) => "  {@names[thread]} has to try again"
-      :released(frame) => "  frame {frame} is released"
+      :released(_, page, frame) => "  page {page} gives up frame {frame}"
       :urgency_changed(thread, urgency) => "  {@names[thread]} now has urgency {urgency}"
     })
   }

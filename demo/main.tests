@@ -42,7 +42,7 @@ test "the demo tells its story" {
       decoder now has urgency 9
     decoder starts on page 70001
     the scan is replaced
-      frame 1 is released
+      page 70000 gives up frame 1
       screen has to try again
       decoder now has urgency 1
     screen touches page 70001

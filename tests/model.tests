@@ -91,8 +91,8 @@ pub fn Model.region(self, id: RegionId) -> Region {
 }
 
 pub fn Model.remove_region(edit self, id: RegionId, event_for: fn(ThreadId) -> Event) {
-  _ = @region(id)
-  for p in @present.filter(p => p.region == id) { @events.push(:released(p.frame)) }
+  space = @region(id).extent.space
+  for p in @present.filter(p => p.region == id) { @events.push(:released(space, p.page, p.frame)) }
   for wait in @waits.filter(wait => wait.region == id) { @events.push(event_for(wait.thread)) }
   @present.retain(p => p.region != id)
   @waits.retain(wait => wait.region != id)

@@ -11,7 +11,7 @@ test "removing a region releases its frames, fails its waiters and takes back th
 
   s.kernel.remove_region(s.scan, edit s.events)
   expect s.events == [
-    :released(55),
+    :released(0, 101, 55),
     :failed(s.ann, :region_removed),
     :failed(s.bob, :region_removed),
     :urgency_changed(s.decoder, 0),
@@ -49,7 +49,7 @@ test "a replacement starts empty, and can have another helper" {
   _ = s.kernel.supply(s.decoder, request, 55, edit s.events)
   s.events.clear()
   replacement = s.kernel.replace_region(s.scan, s.bob, edit s.events)
-  expect s.events == [:released(55)] and s.kernel.region_at(0, 107) == replacement
+  expect s.events == [:released(0, 107, 55)] and s.kernel.region_at(0, 107) == replacement
   expect s.fault(s.ann, 107) == :asked(s.bob)
   expect s.kernel.replace_region(s.scan, s.bob, edit s.events) fails :unknown_region
 }
