@@ -59,6 +59,19 @@ pub type Dispatcher {
   request_links: Links,
   region_links: Links,
 }
+  // A region that has been removed or replaced never comes back.
+  claim every pub method {
+    every id: RegionId {
+      if (old self).has_retired(id) { @has_retired(id) }
+    }
+  }
+
+  // A call that fails changes nothing.
+  claim every pub method {
+    if fails { identical(self, old self) }
+  }
+
+pub spec fn Dispatcher.has_retired(self, region: RegionId) -> Bool { @regions.has_retired(region) }
 
 // The message that asks a helper for a page. The helper gives it back with its answer.
 pub type Request {
@@ -207,6 +220,9 @@ pub fn Dispatcher.add_region(edit self, extent: Extent, helper: ThreadId) -> Reg
 // will be outdated.
 pub fn Dispatcher.remove_region(edit self, region: RegionId, edit events: List<Event>)
     fails Misuse {
+  claim succeeds == (old @regions).has(region)
+  claim if succeeds { @has_retired(region) }
+
   if not @regions.has(region) { fail Misuse.unknown_region }
 
   closed = @close_region(region.slot, edit events, thread => :failed(thread, :region_removed))
@@ -221,6 +237,9 @@ pub fn Dispatcher.replace_region(
   helper: ThreadId,
   edit events: List<Event>,
 ) -> RegionId fails Misuse {
+  claim succeeds == ((old @regions).has(region) and (old @threads).has(helper))
+  claim if succeeds { @has_retired(region) }
+
   if not @regions.has(region) { fail Misuse.unknown_region }
   helper_slot = @slot_of(helper)
 
@@ -248,6 +267,8 @@ pub fn Dispatcher.fault(
   page: Page,
   edit events: List<Event>,
 ) -> Outcome fails FaultError | Misuse {
+  claim if fails { events == old events }
+
   slot = @running_slot_of(thread)
   region = @find_region(@threads.at(slot), page) else fail FaultError.unmapped
   state = @regions.at(region).pages.get(page)
@@ -301,6 +322,9 @@ pub fn Dispatcher.supply(
   frame: Frame,
   edit events: List<Event>,
 ) -> Answer fails Misuse {
+  claim if (old self).has_retired(request.region) { succeeds and result == :outdated }
+  claim if fails or result == :outdated { identical(self, old self) and events == old events }
+
   if not @is_outstanding(request) { return :outdated }
   @check_answerer(helper, request)
 
@@ -317,6 +341,9 @@ pub fn Dispatcher.refuse(
   request: Request,
   edit events: List<Event>,
 ) -> Answer fails Misuse {
+  claim if (old self).has_retired(request.region) { succeeds and result == :outdated }
+  claim if fails or result == :outdated { identical(self, old self) and events == old events }
+
   if not @is_outstanding(request) { return :outdated }
   @check_answerer(helper, request)
 

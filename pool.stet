@@ -17,6 +17,7 @@ Id<T> is Shown {
 type Cell<T: Owned> { serial: Int, record: T? }
 
 pub type Pool<T: Owned> { cells: List<Cell<T>>, vacant: List<Slot>, next_serial: Int }
+  claim every cell in @cells { cell.serial < @next_serial }
 
 pub fn Pool.new() -> Pool<T> { Pool { cells: [], vacant: [], next_serial: 0 } }
 
@@ -39,6 +40,9 @@ pub fn Pool.add(edit self, take record: T) -> Id<T> {
 pub fn Pool.has(self, id: Id<T>) -> Bool {
   @cells.get(id.slot) is some(cell) and cell.serial == id.serial and cell.record is not none
 }
+
+// Whether an id is from the past and finds nothing. It can't come to find anything later.
+pub spec fn Pool.has_retired(self, id: Id<T>) -> Bool { id.serial < @next_serial and not @has(id) }
 
 pub fn Pool.get(self, slot: Slot) -> read T? { try (try @cells.get(slot)).record }
 
