@@ -118,7 +118,9 @@ fn long_chain() {
   })
 }
 
-fn main() {
+fn main() { run_loads() }
+
+pub fn run_loads() fails FaultError | Misuse {
   page_in(1)
   page_in(1 << 16)
   scroll()
