@@ -66,12 +66,31 @@ pub type Dispatcher {
     }
   }
 
+  // Nor does a request that has been answered.
+  claim every pub method {
+    every id: Id<Outstanding> {
+      if (old @requests).has_retired(id) { @requests.has_retired(id) }
+    }
+  }
+
   // A call that fails changes nothing.
   claim every pub method {
     if fails { identical(self, old self) }
   }
 
 pub spec fn Dispatcher.has_retired(self, region: RegionId) -> Bool { @regions.has_retired(region) }
+
+pub spec fn Dispatcher.is_too_late(self, request: Request) -> Bool {
+  @has_retired(request.region) or @requests.has_retired(request.id)
+}
+
+// Whether a request is outstanding, and this is its helper, and the helper is running.
+pub spec fn Dispatcher.can_answer(self, helper: ThreadId, request: Request) -> Bool {
+  @is_outstanding(request)
+    and @threads.has(helper)
+    and @threads.at(helper.slot).parked_on is none
+    and @requests.at(request.id.slot).helper == helper.slot
+}
 
 // The message that asks a helper for a page. The helper gives it back with its answer.
 pub type Request {
@@ -322,7 +341,9 @@ pub fn Dispatcher.supply(
   frame: Frame,
   edit events: List<Event>,
 ) -> Answer fails Misuse {
-  claim if (old self).has_retired(request.region) { succeeds and result == :outdated }
+  claim if (old self).is_too_late(request) { succeeds and result == :outdated }
+  claim (succeeds and result == :accepted) == (old self).can_answer(helper, request)
+  claim if succeeds and result == :accepted { @is_too_late(request) }
   claim if fails or result == :outdated { identical(self, old self) and events == old events }
 
   if not @is_outstanding(request) { return :outdated }
@@ -341,7 +362,9 @@ pub fn Dispatcher.refuse(
   request: Request,
   edit events: List<Event>,
 ) -> Answer fails Misuse {
-  claim if (old self).has_retired(request.region) { succeeds and result == :outdated }
+  claim if (old self).is_too_late(request) { succeeds and result == :outdated }
+  claim (succeeds and result == :accepted) == (old self).can_answer(helper, request)
+  claim if succeeds and result == :accepted { @is_too_late(request) }
   claim if fails or result == :outdated { identical(self, old self) and events == old events }
 
   if not @is_outstanding(request) { return :outdated }
