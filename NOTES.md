@@ -11,3 +11,15 @@
 4. No thread is forgotten. A parked thread waits on a request that can still be answered, and hears exactly once how its wait ended.
 5. A helper is as urgent as the most urgent thread that waits on it, directly or through other helpers, and keeps nothing that it borrowed once that wait ends.
 6. No frame is lost or handed back twice.
+
+## Other rules
+- Requests are received, and a request's waiters are woken, most urgent first. Among equals, the one that has had that urgency longest goes first. So a steady stream of urgent faults can starve the rest.
+- The events for a removed or replaced region come in no promised order of pages.
+- When a request's last waiter leaves, the request is withdrawn if its helper hasn't received it. Otherwise it stays, lends no urgency, and its answer is still accepted.
+- A refusal isn't remembered. The next fault on that page asks again.
+- After a fault fails with a circle, the other threads in it stay parked. The thread that faulted is still running, and releases them by answering or refusing its requests.
+- A parked thread can't fault, receive or answer. But an outdated answer is reported as outdated whoever gives it, even a helper that has been removed.
+- A thread that's removed while it's parked gets no event, which is the one exception to rule 4.
+- A region stays until it or its helper is removed, even if its address space has no threads left.
+- A new region may not overlap another, and a region can't be split or resized.
+- Frames are opaque. The dispatcher doesn't check whether one is supplied for two pages, and would then hand it back once for each.
