@@ -69,7 +69,7 @@ Calls append events to the list that you pass. Act on them after each call, and 
 | `:urgency_changed(thread, urgency)` | Move the thread in your run queue. |
 
 ## Speed
-Memory follows the pages in use, and not a region's size. Tables grow on the heap as they're needed. These times are from [bench/main.stet](bench/main.stet), on one core of a virtual machine.
+Memory follows the pages in use, and not a region's size. Tables grow on the heap as they're needed. These times are from [bench/main.stet](bench/main.stet), on one core of a virtual machine. They are the best of four runs, and a single run can take up to twice as long.
 
 | Load | Time for each |
 |-|-|
