@@ -13,7 +13,7 @@
 6. No frame is lost or handed back twice.
 
 ## Other rules
-- Requests are received, and a request's waiters are woken, most urgent first. Among equals, the one that has had that urgency longest goes first. So a steady stream of urgent faults can starve the rest.
+- Requests are received, and a request's waiters are woken, most urgent first. Among equals, the one that has waited longest at that urgency goes first. A wait counts from the fault, or from the last change of urgency since then. So a steady stream of urgent faults can starve the rest.
 - The events for a removed or replaced region come in no promised order of pages.
 - When a request's last waiter leaves, the request is withdrawn if its helper hasn't received it. Otherwise it stays, lends no urgency, and its answer is still accepted.
 - A refusal isn't remembered. The next fault on that page asks again.

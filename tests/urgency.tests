@@ -46,3 +46,19 @@ test "an urgent thread that joins a request moves it up the inbox, and wakes fir
   _ = s.kernel.supply(s.decoder, request, 55, edit s.events)
   expect s.events == [:woke(s.ann, 55), :woke(idler, 55), :urgency_changed(s.decoder, 5)]
 }
+
+test "equals wake in the order that they faulted, and a change of urgency starts the wait again" {
+  var s = Scene.new()
+  first = s.kernel.add_thread(0, 5)
+  second = s.kernel.add_thread(0, 5)
+  request = s.ask(second, 107)
+  _ = s.fault(first, 107)
+  meanwhile = each(u8(4), 5, 6)
+  s.set_urgency(second, meanwhile)
+  s.set_urgency(second, 5)
+
+  s.events.clear()
+  _ = s.kernel.supply(s.decoder, request, 55, edit s.events)
+  (early, late) = if meanwhile == 5 { (second, first) } else { (first, second) }
+  expect s.events == [:woke(early, 55), :woke(late, 55), :urgency_changed(s.decoder, 0)]
+}
