@@ -74,3 +74,18 @@ test "a parked thread can't act" {
   expect s.fault(s.ann, 108) fails :thread_is_parked
   expect s.kernel.receive(s.ann) fails :thread_is_parked
 }
+
+test "every bit of a frame and of an offset is kept" {
+  var s = Scene.new()
+  reader = s.kernel.add_thread(7, 0)
+  vast = s.kernel.add_region(Extent { space: 7, start: 3, end: 1 << 56 }, s.decoder)
+  page = (1 << 56) - 1
+  frame = u64.max_value()
+  request = s.ask(reader, page)
+  expect request.page == page and request.offset == page - 3
+
+  _ = s.kernel.supply(s.decoder, request, frame, edit s.events)
+  expect s.fault(reader, page) == :present(frame)
+  s.kernel.remove_region(vast, edit s.events)
+  expect s.events == [:woke(reader, frame), :released(7, page, frame)]
+}
