@@ -53,8 +53,12 @@ pub fn Model.urgency(self, id: ThreadId) -> u8 {
   lenders.map(thread => thread.own_urgency).max() else panic("a thread counts itself")
 }
 
-fn Model.waits_for(self, asked: Asked) -> List<Wait> {
+pub fn Model.waits_for(self, asked: Asked) -> List<Wait> {
   @waits.filter(wait => wait.region == asked.region and wait.page == asked.page)
+}
+
+fn Model.most_urgent_first(self, waits: [Wait]) -> List<Wait> {
+  waits.sorted_by(wait => -Int(@urgency(wait.thread)))
 }
 
 fn Model.request_urgency(self, asked: Asked) -> u8 {
@@ -97,7 +101,10 @@ pub fn Model.region(self, id: RegionId) -> Region {
 pub fn Model.remove_region(edit self, id: RegionId, event_for: fn(ThreadId) -> Event) {
   space = @region(id).extent.space
   for p in @present.filter(p => p.region == id) { @events.push(:released(space, p.page, p.frame)) }
-  for wait in @waits.filter(wait => wait.region == id) { @events.push(event_for(wait.thread)) }
+  for wait in @most_urgent_first(@waits.filter(wait => wait.region == id)) {
+    @events.push(event_for(wait.thread))
+  }
+
   @present.retain(p => p.region != id)
   @waits.retain(wait => wait.region != id)
   @asked.retain(asked => asked.region != id)
@@ -148,7 +155,7 @@ pub fn Model.answer(edit self, helper: ThreadId, number: Int, frame: u64?) -> An
   @check_running(helper)
   if helper != asked.helper { fail Misuse.not_the_helper }
 
-  for wait in @waits_for(asked).sorted_by(wait => -Int(@urgency(wait.thread))) {
+  for wait in @most_urgent_first(@waits_for(asked)) {
     @events.push(
       if frame is some(f) { :woke(wait.thread, f) } else { :failed(wait.thread, :refused) }
     )

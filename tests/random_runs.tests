@@ -3,7 +3,7 @@
 
 import pagefault { Dispatcher, Event, Extent, RegionId, Request, ThreadId }
 import random
-import ./model { Model }
+import ./model { Asked, Model }
 
 const page_count = 12
 
@@ -188,22 +188,42 @@ fn Run.answer(edit self, stranger: ThreadId, frame: u64?) {
   if not @model.regions.any(r => r.id == message.request.region) { @seen.add("late answer") }
 }
 
-fn Run.step(edit self, move: Move) {
-  before = copy @model
-  @make(move)
-  @model.settle(before)
+// The events that end a wait on this request, in the order that they were reported.
+fn endings(events: [Event], model: Model, asked: Asked) -> List<Event> {
+  events.filter(event => match event {
+    :woke(thread, _) | :failed(thread, _) | :retry(thread) =>
+      model.waits_for(asked).any(wait => wait.thread == thread)
+    :released(_, _, _) | :urgency_changed(_, _) => false
+  })
+}
+
+// The list is only cleared now and then, so most calls have to add to events that are still unread.
+fn Run.check_events(edit self, before: Model, unread: [Event]) {
+  expect @events.first_items(unread.size) == unread
+  added = copy @events[unread.size..]
+  expect added.size == @model.events.size and @model.events.all(event => added.has(event))
 
   // Only the waiters of one request are promised an order.
-  expect @events.size == @model.events.size and @model.events.all(event => @events.has(event))
-  if move is :supply | :refuse {
-    expect @events.filter(e => e is not :urgency_changed(_, _))
-      == @model.events.filter(e => e is not :urgency_changed(_, _))
+  for asked in before.asked {
+    told = endings(added, before, asked)
+    expect told == endings(@model.events, before, asked)
+    if told.size >= 2 and not @model.regions.any(region => region.id == asked.region) {
+      @seen.add("several told that their region is gone")
+    }
   }
 
-  if @events.count(e => e is :woke(_, _)) >= 3 { @seen.add("three woken") }
-  if @events.count(e => e is :urgency_changed(_, _)) >= 4 { @seen.add("lent down a long chain") }
-  @events.clear()
+  if added.count(e => e is :woke(_, _)) >= 3 { @seen.add("three woken") }
+  if added.count(e => e is :urgency_changed(_, _)) >= 4 { @seen.add("lent down a long chain") }
+  if @rng.below(4) == 0 { @events.clear() }
   @model.events.clear()
+}
+
+fn Run.step(edit self, move: Move) {
+  before = copy @model
+  unread = copy @events
+  @make(move)
+  @model.settle(before)
+  @check_events(before, unread)
 
   expect @kernel.request_count() == @model.asked.size
   for thread in @model.threads {
@@ -245,6 +265,7 @@ test "a long run agrees with the model, and reaches the hard cases" {
     "circle of 4",
     "late answer",
     "three woken",
+    "several told that their region is gone",
     "lent down a long chain",
   ] {
     expect seen.has(wanted)

@@ -1,3 +1,4 @@
+import pagefault { Event }
 import ./scene { Scene, scan_extent }
 
 test "removing a region releases its frames, fails its waiters and takes back their urgency" {
@@ -52,4 +53,40 @@ test "a replacement starts empty, and can have another helper" {
   expect s.events == [:released(0, 107, 55)] and s.kernel.region_at(0, 107) == replacement
   expect s.fault(s.ann, 107) == :asked(s.bob)
   expect s.kernel.replace_region(s.scan, s.bob, edit s.events) fails :unknown_region
+}
+
+type Loss = removed | replaced | helper_removed
+
+test "one request's waiters are told most urgent first, however their region goes" {
+  var s = Scene.new()
+  late = s.kernel.add_thread(0, 0)
+  s.set_urgency(s.bob, 5)
+  s.set_urgency(s.decoder, 5)
+  for thread in [s.ann, s.bob, late] { _ = s.fault(thread, 107) }
+  s.events.clear()
+
+  order = [s.bob, s.ann, late]
+  match each(Loss.all) {
+    :removed => {
+      s.kernel.remove_region(s.scan, edit s.events)
+      expect s.events == order.map(thread => Event.failed(thread, :region_removed))
+    }
+    :replaced => {
+      _ = s.kernel.replace_region(s.scan, s.disk, edit s.events)
+      expect s.events == order.map(thread => Event.retry(thread))
+    }
+    :helper_removed => {
+      s.kernel.remove_thread(s.decoder, edit s.events)
+      expect s.events == order.map(thread => Event.failed(thread, :helper_removed))
+    }
+  }
+}
+
+test "a wakeup that the caller hasn't read yet is kept by later calls" {
+  var s = Scene.new()
+  request = s.ask(s.ann, 107)
+  _ = s.kernel.supply(s.decoder, request, 55, edit s.events)
+  s.kernel.remove_region(s.scan, edit s.events)
+  s.set_urgency(s.bob, 3)
+  expect s.events == [:woke(s.ann, 55), :released(0, 107, 55), :urgency_changed(s.bob, 3)]
 }
