@@ -9,8 +9,11 @@ fn Links.members(self, queue: Queue) -> List<(Slot, Urgency)> {
 }
 
 test "the most urgent leave first, and equals leave in order of arrival" {
-  var links = Links.new(), queue = Queue.new(), order = List<Slot>()
-  for slot, urgency in [u8(5), 255, 5, 0, 255, 5] { links.push(edit queue, Slot(slot), urgency) }
+  var links = Links<Int>.new(), queue = Queue.new(), order = List<Slot>()
+  for slot, urgency in [u8(5), 255, 5, 0, 255, 5] {
+    links.push(edit queue, proof_only(0), Slot(slot), urgency)
+  }
+
   expect links.top_urgency(queue) == 255
   while links.pop(edit queue) is some(slot) { order.push(slot) }
   expect order == [1, 4, 0, 2, 5, 3]
@@ -24,7 +27,7 @@ type FewUrgencies = u8 where it < 3
 type Step = place(FewSlots, FewUrgencies) | remove(FewSlots) | pop
 
 test "a queue agrees with a list that's sorted after each step" (steps: List<Step>) {
-  var links = Links.new(), queue = Queue.new(), model = List<(Slot, Urgency)>()
+  var links = Links<Int>.new(), queue = Queue.new(), model = List<(Slot, Urgency)>()
   for step in steps {
     match step {
       :place(slot, urgency) => if model.find_where(member => member.0 == slot) is some(at) {
@@ -34,7 +37,7 @@ test "a queue agrees with a list that's sorted after each step" (steps: List<Ste
           model.push((slot, urgency))
         }
       } else {
-        links.push(edit queue, slot, urgency)
+        links.push(edit queue, proof_only(0), slot, urgency)
         model.push((slot, urgency))
       }
       :remove(slot) => if model.find_where(member => member.0 == slot) is some(at) {
