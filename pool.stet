@@ -18,6 +18,13 @@ type Cell<T: Owned> { serial: Int, record: T? }
 
 pub type Pool<T: Owned> { cells: List<Cell<T>>, vacant: List<Slot>, next_serial: Int }
   claim every cell in @cells { cell.serial < @next_serial }
+  claim @cells.size <= 1 << 32
+  // The vacant list has each empty cell once, and no others.
+  claim every slot in @vacant { slot < @cells.size and @cells[slot].record is none }
+  claim every j in 0..@vacant.size {
+    every i in 0..j { @vacant[i] != @vacant[j] }
+  }
+  claim @vacant.size == @cells.count(cell => cell.record is none)
 
 pub fn Pool.new() -> Pool<T> { Pool { cells: [], vacant: [], next_serial: 0 } }
 
@@ -25,16 +32,25 @@ pub fn Pool.size(self) -> Int { @cells.size - @vacant.size }
 
 // Stores a record under an id that this pool has never given out.
 pub fn Pool.add(edit self, take record: T) -> Id<T> {
+  claim never panics except [is_full]
+  claim (old self).get(result.slot) is none and identical(@get(result.slot), some(record))
+  claim @has(result) and result.serial == old @next_serial and @next_serial == result.serial + 1
+  claim @changed_only(old self, result.slot) and @size() == (old self).size() + 1
+
   serial = @next_serial
-  @next_serial += 1
+  @next_serial = serial.checked_add(1) else is_full()
   if @vacant.pop() is some(slot) {
     @cells[slot] = Cell { serial, record }
     return Id { slot, serial }
   }
 
-  slot = Slot.of(@cells.size) else panic("a pool holds at most 2^32 records")
+  slot = Slot.of(@cells.size) else is_full()
   @cells.push(Cell { serial, record })
   Id { slot, serial }
+}
+
+pub fn is_full() -> never {
+  panic("a pool holds at most 2^32 records, and gives out 2^63 ids")
 }
 
 pub fn Pool.has(self, id: Id<T>) -> Bool {
@@ -53,7 +69,22 @@ pub fn Pool.at(self, slot: Slot) -> edit T {
 pub fn Pool.id_at(self, slot: Slot) -> Id<T> { Id { slot, serial: @cells[slot].serial } }
 
 pub fn Pool.remove(edit self, slot: Slot) -> T {
+  claim identical((old self).get(slot), some(result)) and @get(slot) is none
+  claim @changed_only(old self, slot)
+    and @size() == (old self).size() - 1
+    and @next_serial == old @next_serial
+
   record = @cells[slot].record.take() else panic("a slot is only vacated once")
   @vacant.push(slot)
   record
+}
+
+// Whether every other slot has the same record, under the same id.
+pub spec fn Pool.changed_only(self, before: Pool<T>, slot: Slot) -> Bool {
+  every other: Slot {
+    if other != slot {
+      identical(@get(other), before.get(other))
+        and (@get(other) is none or @id_at(other) == before.id_at(other))
+    }
+  }
 }
