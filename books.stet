@@ -30,6 +30,17 @@ type Outstanding {
   is_received: Bool = false,
 }
 
+// Why the waits on a request end.
+type Ending = supplied(Frame) | failed(Reason) | replaced
+
+fn Ending.event_for(self, thread: ThreadId) -> Event {
+  match self {
+    :supplied(frame) => :woke(thread, frame)
+    :failed(reason) => :failed(thread, reason)
+    :replaced => :retry(thread)
+  }
+}
+
 // Names a helper's inbox, or its queue of requests in progress.
 data Tray { helper: Slot, is_received: Bool }
 
@@ -103,19 +114,14 @@ fn Books.open_region(edit self, extent: Extent, helper: Slot) -> RegionId {
 }
 
 // Ends a region and all of its requests. The caller has to update the helper's urgency.
-fn Books.close_region(
-  edit self,
-  region: Slot,
-  edit events: List<Event>,
-  event_for: fn(ThreadId) -> Event,
-) -> Region {
+fn Books.close_region(edit self, region: Slot, ending: Ending, edit events: List<Event>) -> Region {
   closed = @regions.remove(region)
   @layout.remove(closed.extent)
   @region_links.remove(edit @threads.at(closed.helper).served_regions, region)
   for page, state in closed.pages {
     match state {
       :present(frame) => events.push(:released(closed.extent.space, page, frame))
-      :requested(request) => _ = @close_request(request, thread => events.push(event_for(thread)))
+      :requested(request) => _ = @close_request(request, ending, edit events)
     }
   }
 
@@ -133,15 +139,25 @@ fn Books.open_request(edit self, region: Slot, page: Page, urgency: Urgency) -> 
 
 // Ends a request and unparks its waiters. The caller has to update the page's entry, and the
 // helper's urgency.
-fn Books.close_request(edit self, request: Slot, tell: fn(ThreadId)) -> Outstanding {
-  var closed = @requests.remove(request)
-  @request_links.remove(edit @threads.at(closed.helper).queue_of(closed), request)
-  while @waiter_links.pop(edit closed.waiters) is some(waiter) {
+fn Books.close_request(
+  edit self,
+  request: Slot,
+  ending: Ending,
+  edit events: List<Event>,
+) -> Outstanding {
+  while @waiter_links.pop(edit @requests.at(request).waiters) is some(waiter) {
     @threads.at(waiter).parked_on = none
-    tell(@threads.id_at(waiter))
+    events.push(ending.event_for(@threads.id_at(waiter)))
   }
 
-  closed
+  @remove_request(request)
+}
+
+// Forgets a request that has no waiters.
+fn Books.remove_request(edit self, request: Slot) -> Outstanding {
+  removed = @requests.remove(request)
+  @request_links.remove(edit @threads.at(removed.helper).queue_of(removed), request)
+  removed
 }
 
 fn Books.park(edit self, thread: Slot, request: Slot, edit events: List<Event>) {
@@ -167,7 +183,7 @@ fn Books.stop_waiting(edit self, thread: Slot, slot: Slot, edit events: List<Eve
   if request.is_received or request.waiters.first is not none {
     @requeue(slot)
   } else {
-    closed = @close_request(slot, _ => {})
+    closed = @remove_request(slot)
     @regions.at(closed.region).pages.swap_remove(closed.page)
   }
 

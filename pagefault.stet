@@ -157,7 +157,7 @@ pub fn Dispatcher.remove_thread(edit self, thread: ThreadId, edit events: List<E
   }
 
   while @books.threads.at(slot).served_regions.first is some(region) {
-    _ = @books.close_region(region, edit events, waiter => :failed(waiter, :helper_removed))
+    _ = @books.close_region(region, :failed(:helper_removed), edit events)
   }
 
   _ = @books.threads.remove(slot)
@@ -208,7 +208,7 @@ pub fn Dispatcher.remove_region(edit self, region: RegionId, edit events: List<E
 
   if not @books.regions.has(region) { fail Misuse.unknown_region }
 
-  closed = @books.close_region(region.slot, edit events, thread => :failed(thread, :region_removed))
+  closed = @books.close_region(region.slot, :failed(:region_removed), edit events)
   @books.update_urgencies(closed.helper, edit events)
 }
 
@@ -226,7 +226,7 @@ pub fn Dispatcher.replace_region(
   if not @books.regions.has(region) { fail Misuse.unknown_region }
   helper_slot = @books.slot_of(helper)
 
-  closed = @books.close_region(region.slot, edit events, thread => :retry(thread))
+  closed = @books.close_region(region.slot, :replaced, edit events)
   @books.update_urgencies(closed.helper, edit events)
   @books.open_region(closed.extent, helper_slot)
 }
@@ -319,7 +319,7 @@ pub fn Dispatcher.supply(
   if not @is_outstanding(request) { return :outdated }
   @books.check_answerer(helper, request)
 
-  closed = @books.close_request(request.id.slot, thread => events.push(:woke(thread, frame)))
+  closed = @books.close_request(request.id.slot, :supplied(frame), edit events)
   @books.regions.at(closed.region).pages[closed.page] = :present(frame)
   @books.update_urgencies(closed.helper, edit events)
   :accepted
@@ -340,7 +340,7 @@ pub fn Dispatcher.refuse(
   if not @is_outstanding(request) { return :outdated }
   @books.check_answerer(helper, request)
 
-  closed = @books.close_request(request.id.slot, thread => events.push(:failed(thread, :refused)))
+  closed = @books.close_request(request.id.slot, :failed(:refused), edit events)
   @books.regions.at(closed.region).pages.swap_remove(closed.page)
   @books.update_urgencies(closed.helper, edit events)
   :accepted
