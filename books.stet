@@ -56,6 +56,8 @@ type Books {
 }
 
 fn Books.new() -> Books {
+  claim result.is_sound()
+
   Books {
     threads: Pool.new(),
     regions: Pool.new(),
@@ -107,6 +109,19 @@ fn Books.wait(self, thread: Slot, region: Slot, page: Page) -> Wait {
 }
 
 fn Books.open_region(edit self, extent: Extent, helper: Slot) -> RegionId {
+  proved require @is_sound() and @threads.get(helper) is not none
+  proved require extent.start < extent.end and @layout.has_room_for(extent)
+  claim @is_sound()
+    and @keeps_threads(old self)
+    and @keeps_waits(old self)
+    and @keeps_requests(old self)
+  claim @regions.has(result)
+    and result.serial == old @regions.next_serial
+    and @regions.next_serial == result.serial + 1
+  claim (old @regions).get(result.slot) is none and @regions.changed_only(old @regions, result.slot)
+  claim @extent_of(result.slot) == extent and @helper_of(result.slot) == helper
+  claim every page: Page { @state_of(result.slot, page) is none }
+
   region = @regions.add(Region { extent, helper })
   @layout.add(extent, region.slot)
   @region_links.push(edit @threads.at(helper).served_regions, proof_only(helper), region.slot, 0)
@@ -115,10 +130,37 @@ fn Books.open_region(edit self, extent: Extent, helper: Slot) -> RegionId {
 
 // Ends a region and all of its requests. The caller has to update the helper's urgency.
 fn Books.close_region(edit self, region: Slot, ending: Ending, edit events: List<Event>) -> Region {
+  proved require @queues_agree()
+    and @pages_agree()
+    and @layout_agrees()
+    and @regions.get(region) is not none
+  claim @queues_agree()
+    and @pages_agree()
+    and @layout_agrees()
+    and @layout.has_room_for(result.extent)
+  claim identical((old @regions).get(region), some(result)) and @regions.get(region) is none
+  claim @regions.changed_only(old @regions, region)
+    and @regions.next_serial == old @regions.next_serial
+  claim @keeps_threads(old self) and @only_ended_requests(old self)
+  claim every request: Slot {
+    (@requests.get(request) is not none)
+      == ((old @requests).get(request) is some(was) and was.region != region)
+  }
+
   closed = @regions.remove(region)
   @layout.remove(closed.extent)
   @region_links.remove(edit @threads.at(closed.helper).served_regions, region)
+  spec emptied = self
   for page, state in closed.pages {
+    invariant @queues_agree() and @keeps_regions(emptied)
+    invariant @keeps_threads(old self) and @only_ended_requests(old self)
+    invariant every request: Slot {
+      (@requests.get(request) is not none)
+        == ((old @requests).get(request) is some(was)
+          and (was.region != region or _rest.has(was.page)))
+    }
+
+    prove (old self).state_of(region, page) == state
     match state {
       :present(frame) => events.push(:released(closed.extent.space, page, frame))
       :requested(request) => _ = @close_request(request, ending, edit events)
@@ -129,6 +171,15 @@ fn Books.close_region(edit self, region: Slot, ending: Ending, edit events: List
 }
 
 fn Books.open_request(edit self, region: Slot, page: Page, urgency: Urgency) -> Slot {
+  proved require @queues_agree() and @pages_agree() and @state_of(region, page) is none
+  proved require @extent_of(region) is some(extent) and extent.start <= page < extent.end
+  claim @queues_agree() and @pages_agree() and @keeps_threads(old self) and @keeps_waits(old self)
+  claim @keeps_other_requests(old self, result) and @keeps_other_pages(old self, region, page)
+  claim (old @requests).get(result) is none and @state_of(region, page) == :requested(result)
+  claim @requests.id_of(result)?.serial == old @requests.next_serial
+    and @requests.next_serial == old @requests.next_serial + 1
+  claim @tray_of(result)?.is_received == false
+
   helper = @regions.at(region).helper
   request = @requests.add(Outstanding { region, page, helper }).slot
   @regions.at(region).pages[page] = :requested(request)
@@ -145,7 +196,24 @@ fn Books.close_request(
   ending: Ending,
   edit events: List<Event>,
 ) -> Outstanding {
+  proved require @queues_agree() and @requests.get(request) is not none
+  claim @queues_agree() and @keeps_threads(old self) and @keeps_regions(old self)
+  claim @requests.get(request) is none
+    and @keeps_other_requests(old self, request)
+    and @only_ended_requests(old self)
+  claim (old self).page_of(request) == (result.region, result.page)
+    and (old self).tray_of(request)?.helper == result.helper
+
   while @waiter_links.pop(edit @requests.at(request).waiters) is some(waiter) {
+    invariant @queues_agree()
+      and @keeps_threads(old self)
+      and @keeps_requests(old self)
+      and @keeps_regions(old self)
+    invariant every thread: Slot {
+      @parked_on(thread) == (old self).parked_on(thread)
+        or ((old self).parked_on(thread) == request and @parked_on(thread) is none)
+    }
+
     @threads.at(waiter).parked_on = none
     events.push(ending.event_for(@threads.id_at(waiter)))
   }
@@ -155,12 +223,34 @@ fn Books.close_request(
 
 // Forgets a request that has no waiters.
 fn Books.remove_request(edit self, request: Slot) -> Outstanding {
+  proved require @queues_agree()
+    and @requests.get(request) is not none
+    and @first_waiter(request) is none
+  claim @queues_agree()
+    and @keeps_threads(old self)
+    and @keeps_waits(old self)
+    and @keeps_regions(old self)
+  claim @requests.get(request) is none
+    and @keeps_other_requests(old self, request)
+    and @requests.next_serial == old @requests.next_serial
+  claim identical((old @requests).get(request), some(result))
+
   removed = @requests.remove(request)
   @request_links.remove(edit @threads.at(removed.helper).queue_of(removed), request)
   removed
 }
 
 fn Books.park(edit self, thread: Slot, request: Slot, edit events: List<Event>) {
+  proved require @queues_agree() and @requests.get(request) is not none
+  proved require @threads.get(thread) is not none and @parked_on(thread) is none
+  claim @queues_agree()
+    and @keeps_threads(old self)
+    and @keeps_requests(old self)
+    and @keeps_regions(old self)
+  claim every each: Slot {
+    @parked_on(each) == if each == thread { some(request) } else { (old self).parked_on(each) }
+  }
+
   edit parked = @threads.at(thread)
   parked.parked_on = request
   @waiter_links.push(
@@ -176,6 +266,20 @@ fn Books.park(edit self, thread: Slot, request: Slot, edit events: List<Event>) 
 // A request that nobody wants is withdrawn, unless the helper has received it. Then it has to stay,
 // or the next fault would ask for a page that's already being worked on.
 fn Books.stop_waiting(edit self, thread: Slot, slot: Slot, edit events: List<Event>) {
+  spec was = (old @requests).get(slot) else never
+
+  proved require @queues_agree() and @pages_agree() and @parked_on(thread) == slot
+  claim @queues_agree() and @pages_agree() and @keeps_threads(old self)
+  claim @keeps_other_requests(old self, slot) and @requests.next_serial == old @requests.next_serial
+  claim @keeps_other_pages(old self, was.region, was.page)
+  claim @keeps_request(old self, slot)
+    or (@requests.get(slot) is none
+      and not was.is_received
+      and @state_of(was.region, was.page) is none)
+  claim every each: Slot {
+    @parked_on(each) == if each == thread { none } else { (old self).parked_on(each) }
+  }
+
   @threads.at(thread).parked_on = none
   edit request = @requests.at(slot)
   @waiter_links.remove(edit request.waiters, thread)
@@ -192,6 +296,9 @@ fn Books.stop_waiting(edit self, thread: Slot, slot: Slot, edit events: List<Eve
 
 // Moves a request to its place in its helper's queue, after a change to its waiters.
 fn Books.requeue(edit self, slot: Slot) {
+  proved require @queues_agree() and @requests.get(slot) is not none
+  claim @queues_agree() and @keeps_records(old self)
+
   request = @requests.at(slot)
   urgency = @waiter_links.top_urgency(request.waiters)
   @request_links.change_urgency(edit @threads.at(request.helper).queue_of(request), slot, urgency)
@@ -200,8 +307,13 @@ fn Books.requeue(edit self, slot: Slot) {
 // Works out a thread's urgency afresh, and then that of each helper down its chain, until one stays
 // the same. This ends because no chain is a circle.
 fn Books.update_urgencies(edit self, first: Slot, edit events: List<Event>) {
+  proved require @queues_agree() and @threads.get(first) is not none
+  claim @queues_agree() and @keeps_records(old self)
+
   var slot = first
   loop {
+    invariant @queues_agree() and @keeps_records(old self) and @threads.get(slot) is not none
+
     edit thread = @threads.at(slot)
     lent =
       max(@request_links.top_urgency(thread.inbox), @request_links.top_urgency(thread.in_progress))

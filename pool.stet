@@ -16,7 +16,7 @@ Id<T> is Shown {
 // A vacant cell has no record.
 type Cell<T: Owned> { serial: Int, record: T? }
 
-pub type Pool<T: Owned> { cells: List<Cell<T>>, vacant: List<Slot>, next_serial: Int }
+pub type Pool<T: Owned> { cells: List<Cell<T>>, vacant: List<Slot>, pub readonly next_serial: Int }
   claim every cell in @cells { cell.serial < @next_serial }
   claim @cells.size <= 1 << 32
   // The vacant list has each empty cell once, and no others.
@@ -79,12 +79,16 @@ pub fn Pool.remove(edit self, slot: Slot) -> T {
   record
 }
 
+// The id of the record that's in a slot.
+pub spec fn Pool.id_of(self, slot: Slot) -> Id<T>? {
+  if @get(slot) is none { none } else { @id_at(slot) }
+}
+
 // Whether every other slot has the same record, under the same id.
 pub spec fn Pool.changed_only(self, before: Pool<T>, slot: Slot) -> Bool {
   every other: Slot {
     if other != slot {
-      identical(@get(other), before.get(other))
-        and (@get(other) is none or @id_at(other) == before.id_at(other))
+      identical(@get(other), before.get(other)) and @id_of(other) == before.id_of(other)
     }
   }
 }
