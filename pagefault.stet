@@ -6,7 +6,7 @@
 
 pub module
 
-part books, invariant
+part books, invariant, laws, terms
 
 import ./layout { Layout }
 import ./pool { Id, Pool, Slot }
@@ -45,22 +45,6 @@ pub type Dispatcher { books: Books }
   claim every pub method {
     if fails { identical(self, old self) }
   }
-
-pub spec fn Dispatcher.has_retired(self, region: RegionId) -> Bool {
-  @books.regions.has_retired(region)
-}
-
-pub spec fn Dispatcher.is_too_late(self, request: Request) -> Bool {
-  @has_retired(request.region) or @books.requests.has_retired(request.id)
-}
-
-// Whether a request is outstanding, and this is its helper, and the helper is running.
-pub spec fn Dispatcher.can_answer(self, helper: ThreadId, request: Request) -> Bool {
-  @is_outstanding(request)
-    and @books.threads.has(helper)
-    and @books.threads.at(helper.slot).parked_on is none
-    and @books.requests.at(request.id.slot).helper == helper.slot
-}
 
 // The message that asks a helper for a page. The helper gives it back with its answer.
 pub type Request {
@@ -259,10 +243,25 @@ pub fn Dispatcher.fault(
 ) -> Outcome fails FaultError | Misuse {
   claim if fails { events == old events }
 
+  // It fails with a circle exactly when it would complete one, and then it names that circle.
+  claim if fails FaultError.circle(waits) { (old self).is_circle(thread, page, waits) }
+  claim every waits: List<Wait> {
+    if (old self).is_circle(thread, page, waits) { fails FaultError.circle(_) }
+  }
+
+  prove every waits: List<Wait> {
+    if @is_circle(thread, page, waits) { @books.end_of_chain(waits[0].helper.slot) == thread.slot }
+  } by {
+    follow_chain(@books, waits[0].helper, waits[1..], thread)
+  }
+
   slot = @books.running_slot_of(thread)
   region = @books.find_region(@books.threads.at(slot), page) else fail FaultError.unmapped
-  state = @books.regions.at(region).pages.get(page)
-  if state is some(:present(frame)) { return :present(frame) }
+  joined: Slot? = match @books.regions.at(region).pages.get(page) {
+    some(:present(frame)) => return :present(frame)
+    some(:requested(request)) => request
+    none => none
+  }
 
   // Joining a request can complete a circle just as opening one can.
   helper = @books.regions.at(region).helper
@@ -270,19 +269,23 @@ pub fn Dispatcher.fault(
     fail FaultError.circle([@books.wait(slot, region, page)] + @books.chain_from(helper))
   }
 
+  @books.ranks = proof_only(@books.ranks_with_wait(slot, helper))
+  prove @books.ranks_fall()
   @books.threads.at(slot).last_region = region
-  if state is some(:requested(request)) {
-    @books.park(slot, request, edit events)
-    return :joined(@books.threads.id_at(helper))
-  }
-
-  @books.park(slot, @books.open_request(region, page, @books.threads.at(slot).urgency), edit events)
-  :asked(@books.threads.id_at(helper))
+  @books.wait_for(slot, region, page, joined, edit events)
+  helper_id = @books.threads.id_at(helper)
+  if joined is none { :asked(helper_id) } else { :joined(helper_id) }
 }
 
 // Returns what a thread waits for, then what its helper waits for, and so on. The last helper is
 // running, and is the one that holds them all up. A running thread's chain is empty.
 pub fn Dispatcher.chain(self, thread: ThreadId) -> List<Wait> fails Misuse {
+  claim succeeds == @books.threads.has(thread)
+  claim if succeeds {
+    last = result.last()?.helper else thread
+    @is_chain(thread, result, last) and @is_running(last)
+  }
+
   @books.chain_from(@books.slot_of(thread))
 }
 
@@ -329,9 +332,7 @@ pub fn Dispatcher.supply(
   if not @is_outstanding(request) { return :outdated }
   @books.check_answerer(helper, request)
 
-  closed = @books.close_request(request.id.slot, :supplied(frame), edit events)
-  @books.regions.at(closed.region).pages[closed.page] = :present(frame)
-  @books.update_urgencies(closed.helper, edit events)
+  @books.answer(request.id.slot, :supplied(frame), edit events)
   :accepted
 }
 
@@ -350,9 +351,7 @@ pub fn Dispatcher.refuse(
   if not @is_outstanding(request) { return :outdated }
   @books.check_answerer(helper, request)
 
-  closed = @books.close_request(request.id.slot, :failed(:refused), edit events)
-  @books.regions.at(closed.region).pages.swap_remove(closed.page)
-  @books.update_urgencies(closed.helper, edit events)
+  @books.answer(request.id.slot, :failed(:refused), edit events)
   :accepted
 }
 
