@@ -74,6 +74,7 @@ fn Books.new() -> Books {
 fn Books.find_region(self, thread: Thread, page: Page) -> Slot? {
   proved require @layout_agrees()
   claim every region: Slot { (result == region) == @maps(region, thread.space, page) }
+  claim never panics
 
   // The slot may hold another region by now, but regions don't overlap, so a hit is always right.
   if @regions.get(thread.last_region) is some(guess) and guess.extent.has(thread.space, page) {
@@ -88,6 +89,8 @@ fn Books.depends_on(self, helper: Slot, running: Slot) -> Bool {
   proved require @is_sound() and @threads.get(helper) is not none
   proved require @threads.get(running) is not none and @parked_on(running) is none
   claim result == (@end_of_chain(helper) == running)
+  claim never panics
+  claim terminates
 
   proof chain_ends_at_a_helper(self, helper)
 
@@ -110,6 +113,8 @@ fn Books.chain_from(self, first: Slot) -> List<Wait> {
   claim @threads.id_of(@end_of_chain(first)) is some(last)
     and @parked_on(last.slot) is none
     and @is_chain(@threads.id_at(first), result, last)
+  claim never panics
+  claim terminates
 
   var waits = List<Wait>(), thread = first
   while @threads.at(thread).parked_on is some(slot) {
@@ -126,6 +131,15 @@ fn Books.chain_from(self, first: Slot) -> List<Wait> {
 }
 
 fn Books.wait(self, thread: Slot, region: Slot, page: Page) -> Wait {
+  proved require @queues_agree()
+    and @threads.get(thread) is not none
+    and @regions.get(region) is not none
+  claim never panics
+  claim @threads.id_of(thread) == result.thread
+    and @regions.id_of(region) == result.region
+    and result.page == page
+  claim @helper_of(region) is some(helper) and @threads.id_of(helper) == result.helper
+
   Wait {
     thread: @threads.id_at(thread),
     region: @regions.id_at(region),
@@ -134,6 +148,8 @@ fn Books.wait(self, thread: Slot, region: Slot, page: Page) -> Wait {
   }
 }
 
+// This doesn't claim that it never panics, since the prover can neither rule out nor excuse the
+// panic that a SortedMap has at 2^48 entries.
 fn Books.open_region(edit self, extent: Extent, helper: Slot) -> RegionId {
   proved require @is_sound() and @threads.get(helper) is not none
   proved require extent.start < extent.end and @layout.has_room_for(extent)
@@ -147,6 +163,7 @@ fn Books.open_region(edit self, extent: Extent, helper: Slot) -> RegionId {
   claim (old @regions).get(result.slot) is none and @regions.changed_only(old @regions, result.slot)
   claim @extent_of(result.slot) == extent and @helper_of(result.slot) == helper
   claim every page: Page { @state_of(result.slot, page) is none }
+  claim terminates
 
   region = @regions.add(Region { extent, helper })
   @layout.add(extent, region.slot)
@@ -173,12 +190,17 @@ fn Books.close_region(edit self, region: Slot, ending: Ending, edit events: List
       == ((old @requests).get(request) is some(was) and was.region != region)
   }
 
+  claim @region_links.member_count() < (old @region_links).member_count()
+  claim never panics
+  claim terminates
+
   closed = @regions.remove(region)
   @layout.remove(closed.extent)
   @region_links.remove(edit @threads.at(closed.helper).served_regions, region)
   spec emptied = self
   for page, state in closed.pages {
     invariant @queues_agree() and @keeps_regions(emptied)
+    invariant identical(@region_links, emptied.region_links)
     invariant @keeps_threads(old self) and @only_ended_requests(old self)
     invariant every request: Slot {
       (@requests.get(request) is not none)
@@ -203,6 +225,7 @@ fn Books.set_state(edit self, region: Slot, page: Page, state: PageState?) {
     and @keeps_other_pages(old self, region, page)
     and @state_of(region, page) == state
   claim @keeps_threads(old self) and @keeps_waits(old self) and @keeps_requests(old self)
+  claim never panics
 
   edit pages = @regions.at(region).pages
   if state is some(entry) { pages[page] = entry } else { pages.swap_remove(page) }
@@ -214,6 +237,7 @@ fn Books.open_request(edit self, region: Slot, page: Page, urgency: Urgency) -> 
   claim @queues_agree() and @pages_agree() and @keeps_threads(old self) and @keeps_waits(old self)
   claim @keeps_other_requests(old self, result) and @keeps_other_pages(old self, region, page)
   claim @is_new_request(old self, result) and @state_of(region, page) == :requested(result)
+  claim never panics except [pool.is_full]
 
   helper = @regions.at(region).helper
   request = @requests.add(Outstanding { region, page, helper }).slot
@@ -233,6 +257,8 @@ fn Books.answer(edit self, request: Slot, ending: Ending, edit events: List<Even
   claim @keeps_other_pages(old self, was.region, was.page)
   claim @state_of(was.region, was.page)
     == if ending is :supplied(frame) { some(PageState.present(frame)) } else { none }
+  claim never panics
+  claim terminates
 
   closed = @close_request(request, ending, edit events)
   @set_state(
@@ -262,6 +288,9 @@ fn Books.close_request(
     and @only_ended_requests(old self)
   claim (old self).page_of(request) == (result.region, result.page)
     and (old self).tray_of(request)?.helper == result.helper
+  claim identical(@region_links, old @region_links)
+  claim never panics
+  claim terminates
 
   while @waiter_links.pop(edit @requests.at(request).waiters) is some(waiter) {
     invariant @queues_agree()
@@ -272,6 +301,8 @@ fn Books.close_request(
       @parked_on(thread) == (old self).parked_on(thread)
         or ((old self).parked_on(thread) == request and @parked_on(thread) is none)
     }
+
+    decreases @waiter_links.member_count()
 
     @threads.at(waiter).parked_on = none
     events.push(ending.event_for(@threads.id_at(waiter)))
@@ -293,6 +324,8 @@ fn Books.remove_request(edit self, request: Slot) -> Outstanding {
     and @keeps_other_requests(old self, request)
     and @requests.next_serial == old @requests.next_serial
   claim identical((old @requests).get(request), some(result))
+  claim identical(@region_links, old @region_links)
+  claim never panics
 
   removed = @requests.remove(request)
   @request_links.remove(edit @threads.at(removed.helper).queue_of(removed), request)
@@ -328,6 +361,9 @@ fn Books.wait_for(
       joined == request and @keeps_requests(old self)
     }
 
+  claim never panics except [pool.is_full]
+  claim terminates
+
   slot = joined else @open_request(region, page, @threads.at(thread).urgency)
   @park(thread, slot, edit events)
   prove every each: Slot {
@@ -338,6 +374,9 @@ fn Books.wait_for(
 fn Books.park(edit self, thread: Slot, request: Slot, edit events: List<Event>) {
   proved require @queues_agree() and @requests.get(request) is not none
   proved require @threads.get(thread) is not none and @parked_on(thread) is none
+  proved require @ranks_fall()
+    and @tray_of(request) is some(tray)
+    and @rank(tray.helper) < @rank(thread)
   claim @queues_agree()
     and @keeps_threads(old self)
     and @keeps_requests(old self)
@@ -345,6 +384,9 @@ fn Books.park(edit self, thread: Slot, request: Slot, edit events: List<Event>) 
   claim every each: Slot {
     @parked_on(each) == if each == thread { some(request) } else { (old self).parked_on(each) }
   }
+
+  claim never panics
+  claim terminates
 
   edit parked = @threads.at(thread)
   parked.parked_on = request
@@ -364,6 +406,7 @@ fn Books.stop_waiting(edit self, thread: Slot, slot: Slot, edit events: List<Eve
   spec was = (old @requests).get(slot) else never
 
   proved require @queues_agree() and @pages_agree() and @parked_on(thread) == slot
+  proved require @ranks_fall()
   claim @queues_agree() and @pages_agree() and @keeps_threads(old self)
   claim @keeps_other_requests(old self, slot) and @requests.next_serial == old @requests.next_serial
   claim @keeps_other_pages(old self, was.region, was.page)
@@ -374,6 +417,9 @@ fn Books.stop_waiting(edit self, thread: Slot, slot: Slot, edit events: List<Eve
   claim every each: Slot {
     @parked_on(each) == if each == thread { none } else { (old self).parked_on(each) }
   }
+
+  claim never panics
+  claim terminates
 
   @threads.at(thread).parked_on = none
   edit request = @requests.at(slot)
@@ -386,6 +432,11 @@ fn Books.stop_waiting(edit self, thread: Slot, slot: Slot, edit events: List<Eve
     @set_state(closed.region, closed.page, none)
   }
 
+  prove every each: Slot {
+    @waits_on(each) is none or @waits_on(each) == (old self).waits_on(each)
+  }
+
+  prove @pages_agree()
   @update_urgencies(helper, edit events)
 }
 
@@ -393,6 +444,7 @@ fn Books.stop_waiting(edit self, thread: Slot, slot: Slot, edit events: List<Eve
 fn Books.requeue(edit self, slot: Slot) {
   proved require @queues_agree() and @requests.get(slot) is not none
   claim @queues_agree() and @keeps_records(old self)
+  claim never panics
 
   request = @requests.at(slot)
   urgency = @waiter_links.top_urgency(request.waiters)
@@ -400,15 +452,23 @@ fn Books.requeue(edit self, slot: Slot) {
 }
 
 // Works out a thread's urgency afresh, and then that of each helper down its chain, until one stays
-// the same. This ends because no chain is a circle.
+// the same.
 fn Books.update_urgencies(edit self, first: Slot, edit events: List<Event>) {
   proved require @queues_agree() and @threads.get(first) is not none
+  proved require @ranks_fall()
   claim @queues_agree() and @keeps_records(old self)
+  claim never panics
+  claim terminates
 
   var slot = first
   loop {
     invariant @queues_agree() and @keeps_records(old self) and @threads.get(slot) is not none
+    decreases @rank(slot)
 
+    prove @request_links.first(Tray { helper: slot, is_received: false })
+      == @threads.at(slot).inbox.first
+    prove @request_links.first(Tray { helper: slot, is_received: true })
+      == @threads.at(slot).in_progress.first
     edit thread = @threads.at(slot)
     lent =
       max(@request_links.top_urgency(thread.inbox), @request_links.top_urgency(thread.in_progress))
@@ -432,6 +492,13 @@ fn Thread.queue_of(self, request: Outstanding) -> edit Queue {
 }
 
 fn Books.check_answerer(self, helper: ThreadId, request: Request) {
+  proved require @requests.has(request.id)
+  claim never panics
+  claim succeeds
+    == (@threads.has(helper)
+      and @parked_on(helper.slot) is none
+      and @tray_of(request.id.slot)?.helper == helper.slot)
+
   if @running_slot_of(helper) != @requests.at(request.id.slot).helper { fail Misuse.not_the_helper }
 }
 

@@ -64,6 +64,8 @@ pub fn Layout.add(edit self, extent: Extent, region: Slot) {
     @region_of(other) == if other == extent { some(region) } else { (old self).region_of(other) }
   }
 
+  claim terminates
+
   _ = @extents.put((extent.space, extent.end), Placed { start: extent.start, region })
 }
 
@@ -74,6 +76,8 @@ pub fn Layout.remove(edit self, extent: Extent) {
   }
 
   claim @has_room_for(extent)
+  claim never panics
+  claim terminates
 
   _ = @extents.remove((extent.space, extent.end))
 }

@@ -52,6 +52,10 @@ pub fn Links.new() -> Links<Name> {
 
 // The urgency of a queue's first member, or 0 if it's empty.
 pub fn Links.top_urgency(self, queue: Queue) -> Urgency {
+  proved require if queue.first is some(first) { @home(first) is not none }
+  claim never panics
+  claim result == if queue.first is some(first) { @urgency_of(first) } else { 0 }
+
   if queue.first is some(first) { @links[first].urgency } else { 0 }
 }
 
