@@ -72,6 +72,7 @@ pub fn Links.push(
   claim terminates
   claim @home(slot) == name and @urgency_of(slot) == urgency and @is_newest(slot)
   claim queue.first == @first(name) and @moved_only(old self, name, slot)
+  claim @top_of(name) == max((old self).top_of(name), urgency)
 
   var link = Link {
     previous: none,
@@ -116,6 +117,36 @@ pub fn Links.push(
   @firsts = proof_only(if link.previous is none { @firsts.with_entry(name, slot) } else { @firsts })
   @next_arrival = proof_only(Turn { number: @next_arrival.number + 1 })
   prove @moved_only(old self, name, slot)
+  prove @next(slot) == link.next and @previous(slot) == link.previous
+  prove if link.previous is some(previous) {
+    (old self).home(previous) == name
+      and (old self).next(previous) == link.next
+      and @is_ahead(previous, slot)
+  } else {
+    (old self).first(name) == link.next
+  }
+
+  prove if link.next is some(next) {
+    (old self).home(next) == name
+      and (old self).previous(next) == link.previous
+      and @urgency_of(next) < urgency
+  }
+
+  prove every other: Slot {
+    if (old self).home(other) is not none {
+      @next(other) == (if link.previous == other { some(slot) } else { (old self).next(other) })
+        and @previous(other)
+          == (if link.next == other { some(slot) } else { (old self).previous(other) })
+    }
+  }
+
+  prove every other: Slot {
+    if (old self).home(other) == name {
+      (link.previous is some(previous) and (other == previous or @is_ahead(other, previous)))
+        or (link.next is some(next) and (other == next or @is_ahead(next, other)))
+    }
+  }
+
   prove @is_linked()
   prove @is_in_order()
   spec joins_run = link.other_end != slot
@@ -143,6 +174,7 @@ pub fn Links.remove(edit self, edit queue: Queue, slot: Slot) {
   claim never panics
   claim @home(slot) is none and @member_count() == (old self).member_count() - 1
   claim queue.first == @first(name) and @moved_only(old self, name, slot)
+  claim @top_of(name) <= (old self).top_of(name)
 
   link = @links[slot]
   match (@if_in_run(link.previous, link.urgency), @if_in_run(link.next, link.urgency)) {
@@ -235,6 +267,11 @@ pub spec fn Links.is_in(self, queue: Queue, slot: Slot) -> Bool {
   @home(slot) is some(name) and queue.first == @first(name)
 }
 
+// The urgency of a queue's first member, or 0 if it's empty.
+pub spec fn Links.top_of(self, name: Name) -> Urgency {
+  if @first(name) is some(first) { @urgency_of(first) } else { 0 }
+}
+
 pub spec fn Links.member_count(self) -> Int { @homes.size() }
 
 pub spec fn Links.urgency_of(self, slot: Slot) -> Urgency {
@@ -268,7 +305,9 @@ pub spec fn Links.moved_only(self, before: Links<Name>, name: Name, slot: Slot) 
       }
     })
     and every other: Name {
-      if other != name { @first(other) == before.first(other) }
+      if other != name {
+        @first(other) == before.first(other) and @top_of(other) == before.top_of(other)
+      }
     }
 }
 

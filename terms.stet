@@ -18,6 +18,22 @@ pub spec fn Dispatcher.can_answer(self, helper: ThreadId, request: Request) -> B
     and @books.requests.at(request.id.slot).helper == helper.slot
 }
 
+pub spec fn Dispatcher.has_thread(self, thread: ThreadId) -> Bool { @books.threads.has(thread) }
+
+pub spec fn Dispatcher.space_of(self, thread: ThreadId) -> Space? {
+  if @has_thread(thread) { @books.space_of(thread.slot) } else { none }
+}
+
+pub spec fn Dispatcher.own_urgency(self, thread: ThreadId) -> Urgency? {
+  if @has_thread(thread) { @books.own_urgency(thread.slot) } else { none }
+}
+
+pub spec fn Dispatcher.keeps_thread(self, before: Dispatcher, thread: ThreadId) -> Bool {
+  not before.has_thread(thread)
+    or (@space_of(thread) == before.space_of(thread)
+      and @own_urgency(thread) == before.own_urgency(thread))
+}
+
 pub spec fn Dispatcher.is_running(self, thread: ThreadId) -> Bool {
   @books.threads.has(thread) and @books.parked_on(thread.slot) is none
 }
