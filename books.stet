@@ -232,6 +232,10 @@ fn Books.close_regions_of(edit self, helper: Slot, edit events: List<Event>) {
     and @keeps_urgencies(old self)
     and @only_ended_requests(old self)
     and @only_removed(old self)
+  claim every region: Slot {
+    (@regions.get(region) is not none)
+      == ((old self).helper_of(region) is some(was) and was != helper)
+  }
 
   while @threads.at(helper).served_regions.first is some(region) {
     invariant @links_are_sound() and @urgencies_agree(helper, none)
@@ -239,6 +243,12 @@ fn Books.close_regions_of(edit self, helper: Slot, edit events: List<Event>) {
       and @keeps_urgencies(old self)
       and @only_ended_requests(old self)
       and @only_removed(old self)
+    invariant every region: Slot {
+      if (old self).helper_of(region) is some(was) and was != helper {
+        @regions.get(region) is not none
+      }
+    }
+
     decreases @region_links.member_count()
 
     prove @helper_of(region) == helper

@@ -221,6 +221,12 @@ spec fn Books.is_new_request(self, before: Books, request: Slot) -> Bool {
     and @tray_of(request)?.is_received == false
 }
 
+spec fn Books.keeps_region(self, before: Books, region: Slot) -> Bool {
+  @regions.id_of(region) == before.regions.id_of(region)
+    and @extent_of(region) == before.extent_of(region)
+    and @helper_of(region) == before.helper_of(region)
+}
+
 spec fn Books.keeps_regions(self, before: Books) -> Bool {
   identical(@regions, before.regions) and identical(@layout, before.layout)
 }
@@ -229,11 +235,7 @@ spec fn Books.keeps_regions(self, before: Books) -> Bool {
 spec fn Books.keeps_other_pages(self, before: Books, region: Slot, page: Page) -> Bool {
   @regions.next_serial == before.regions.next_serial
     and identical(@layout, before.layout)
-    and (every each: Slot {
-      @regions.id_of(each) == before.regions.id_of(each)
-        and @extent_of(each) == before.extent_of(each)
-        and @helper_of(each) == before.helper_of(each)
-    })
+    and (every each: Slot { @keeps_region(before, each) })
     and every each: Slot {
       every other: Page {
         if each != region or other != page {
@@ -275,6 +277,6 @@ spec fn Books.only_removed(self, before: Books) -> Bool {
       @requests.get(request) is none or @keeps_request(before, request)
     })
     and every region: Slot {
-      @regions.get(region) is none or @regions.id_of(region) == before.regions.id_of(region)
+      @regions.get(region) is none or @keeps_region(before, region)
     }
 }
