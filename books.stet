@@ -237,6 +237,11 @@ fn Books.close_regions_of(edit self, helper: Slot, edit events: List<Event>) {
       == ((old self).helper_of(region) is some(was) and was != helper)
   }
 
+  claim every request: Slot {
+    (@requests.get(request) is not none)
+      == ((old @requests).get(request) is some(was) and @regions.get(was.region) is not none)
+  }
+
   while @threads.at(helper).served_regions.first is some(region) {
     invariant @links_are_sound() and @urgencies_agree(helper, none)
     invariant @keeps_threads(old self)
@@ -247,6 +252,11 @@ fn Books.close_regions_of(edit self, helper: Slot, edit events: List<Event>) {
       if (old self).helper_of(region) is some(was) and was != helper {
         @regions.get(region) is not none
       }
+    }
+
+    invariant every request: Slot {
+      (@requests.get(request) is not none)
+        == ((old @requests).get(request) is some(was) and @regions.get(was.region) is not none)
     }
 
     decreases @region_links.member_count()
@@ -305,6 +315,48 @@ fn Books.open_request(edit self, region: Slot, page: Page, urgency: Urgency) -> 
   request
 }
 
+// Moves the first request in a helper's inbox to those that it has in progress.
+fn Books.start_request(edit self, helper: Slot) -> Slot? {
+  spec inbox = Tray { helper, is_received: false }
+  spec in_progress = Tray { helper, is_received: true }
+
+  proved require @is_sound() and @threads.get(helper) is not none
+  claim never panics
+  claim terminates
+  claim @is_sound()
+    and @keeps_threads(old self)
+    and @keeps_waits(old self)
+    and @keeps_urgencies(old self)
+    and @keeps_regions(old self)
+  claim result == (old @request_links).first(inbox)
+    and @requests.next_serial == old @requests.next_serial
+  claim if result is some(slot) {
+    (old self).tray_of(slot) == inbox
+      and @tray_of(slot) == in_progress
+      and @requests.id_of(slot) == (old @requests).id_of(slot)
+      and @page_of(slot) == (old self).page_of(slot)
+      and @keeps_other_requests(old self, slot)
+  } else {
+    identical(self, old self)
+  }
+
+  edit receiver = @threads.at(helper)
+  prove receiver.inbox.first == (old self).first_in(inbox)
+    and receiver.inbox.first == @request_links.first(inbox)
+  slot = try @request_links.pop(edit receiver.inbox)
+  @request_links.push(
+    edit receiver.in_progress,
+    proof_only(in_progress),
+    slot,
+    @request_links.urgency(slot),
+  )
+  @requests.at(slot).is_received = true
+  prove @queues_agree() and @keeps_waits(old self)
+  prove @pages_agree()
+  prove every thread: Slot { @lent_to(thread) == (old self).lent_to(thread) }
+  slot
+}
+
 // Ends a request with its helper's answer.
 fn Books.answer(edit self, request: Slot, ending: Ending, edit events: List<Event>) {
   spec was = (old @requests).get(request) else never
@@ -329,6 +381,8 @@ fn Books.answer(edit self, request: Slot, ending: Ending, edit events: List<Even
   }
 
   @update_urgencies(closed.helper, edit events)
+  prove @pages_agree()
+  prove @waits_are_local()
 }
 
 // Ends a request and unparks its waiters. The caller has to update the page's entry, and the
@@ -432,6 +486,9 @@ fn Books.wait_for(
   prove every each: Slot {
     @waits_on(each) == if each == thread { some(helper) } else { (old self).waits_on(each) }
   }
+
+  prove @pages_agree()
+  prove @waits_are_local()
 }
 
 fn Books.park(edit self, thread: Slot, request: Slot, edit events: List<Event>) {

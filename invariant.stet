@@ -205,6 +205,7 @@ spec fn Books.keeps_request(self, before: Books, request: Slot) -> Bool {
 
 spec fn Books.keeps_requests(self, before: Books) -> Bool {
   @requests.next_serial == before.requests.next_serial
+    and @requests.size() == before.requests.size()
     and every request: Slot { @keeps_request(before, request) }
 }
 
@@ -218,6 +219,7 @@ spec fn Books.is_new_request(self, before: Books, request: Slot) -> Bool {
   before.requests.get(request) is none
     and @requests.id_of(request)?.serial == before.requests.next_serial
     and @requests.next_serial == before.requests.next_serial + 1
+    and @requests.size() == before.requests.size() + 1
     and @tray_of(request)?.is_received == false
 }
 
