@@ -201,6 +201,8 @@ fn Books.close_region(edit self, region: Slot, ending: Ending, edit events: List
   claim @urgencies_agree(result.helper, none) and @keeps_urgencies(old self)
   claim @only_dropped_frames(old self)
   claim @reports(old self, ending, old events, events)
+  claim (old self).tells_in_order((old events).size, events)
+    and @only_tells_ended(old self, (old events).size, events)
 
   closed = @regions.remove(region)
   @layout.remove(closed.extent)
@@ -223,6 +225,8 @@ fn Books.close_region(edit self, region: Slot, ending: Ending, edit events: List
       events.count_of(event) == (old events).count_of(event) + if is_reported { 1 } else { 0 }
     }
 
+    invariant (old self).tells_in_order((old events).size, events)
+      and @only_tells_ended(old self, (old events).size, events)
     invariant @keeps_threads(old self) and @only_ended_requests(old self)
     invariant every request: Slot {
       (@requests.get(request) is not none)
@@ -264,6 +268,11 @@ fn Books.close_regions_of(edit self, helper: Slot, edit events: List<Event>) {
 
   claim @only_dropped_frames(old self)
   claim @reports(old self, Ending.failed(:helper_removed), old events, events)
+  claim (old self).tells_in_order((old events).size, events)
+    and @only_tells_ended(old self, (old events).size, events)
+  claim every thread: Slot {
+    @parked_on(thread) == (old self).parked_on(thread) or (old self).waits_on(thread) == helper
+  }
 
   proof layout_finds_regions(self)
   while @threads.at(helper).served_regions.first is some(region) {
@@ -285,6 +294,8 @@ fn Books.close_regions_of(edit self, helper: Slot, edit events: List<Event>) {
 
     invariant @only_dropped_frames(old self)
     invariant @reports(old self, Ending.failed(:helper_removed), old events, events)
+    invariant (old self).tells_in_order((old events).size, events)
+      and @only_tells_ended(old self, (old events).size, events)
     decreases @region_links.member_count()
 
     proof layout_finds_regions(old self)
@@ -401,6 +412,7 @@ fn Books.answer(edit self, request: Slot, ending: Ending, edit events: List<Even
   claim never panics
   claim terminates
   claim @reports(old self, ending, old events, events)
+  claim (old self).tells_in_order((old events).size, events)
 
   closed = @close_request(request, ending, edit events)
   @set_state(
@@ -438,6 +450,8 @@ fn Books.close_request(
   claim terminates
   claim @urgencies_agree(result.helper, none) and @keeps_urgencies(old self)
   claim @reports(old self, ending, old events, events)
+  claim (old self).tells_in_order((old events).size, events)
+    and @only_tells_ended(old self, (old events).size, events)
 
   while @waiter_links.pop(edit @requests.at(request).waiters) is some(waiter) {
     invariant @queues_agree()
@@ -451,6 +465,13 @@ fn Books.close_request(
 
     invariant @urgencies_agree(@tray_of(request)?.helper, request) and @keeps_urgencies(old self)
     invariant @reports(old self, ending, old events, events)
+    invariant (old self).tells_in_order((old events).size, events)
+    invariant every i in (old events).size..events.size {
+      told(events[i]) is some(thread)
+        and (old self).parked_on(thread) == request
+        and (@urgency_of(thread) else 0) >= @waiter_links.top_of(request)
+    }
+
     decreases @waiter_links.member_count()
 
     @threads.at(waiter).parked_on = none
@@ -589,7 +610,11 @@ fn Books.stop_waiting(edit self, thread: Slot, slot: Slot, edit events: List<Eve
   claim @urgencies_agree(none, none)
   claim @keeps_frames(old self)
   claim @reports(old self, none, old events, events)
-  claim @urgency_of(thread) == (old self).urgency_of(thread)
+  claim every each: Slot {
+    @rank(each) < @rank(thread) or @urgency_of(each) == (old self).urgency_of(each)
+  }
+
+  claim tells_nobody((old events).size, events)
 
   @threads.at(thread).parked_on = none
   edit request = @requests.at(slot)
@@ -638,6 +663,8 @@ fn Books.update_urgencies(edit self, first: Slot, edit events: List<Event>) {
     @rank(thread) <= @rank(first) or @urgency_of(thread) == (old self).urgency_of(thread)
   }
 
+  claim tells_nobody((old events).size, events)
+
   var slot = first
   loop {
     invariant @queues_agree() and @keeps_records(old self) and @threads.get(slot) is not none
@@ -649,6 +676,7 @@ fn Books.update_urgencies(edit self, first: Slot, edit events: List<Event>) {
         or @urgency_of(thread) == (old self).urgency_of(thread)
     }
 
+    invariant tells_nobody((old events).size, events)
     decreases @rank(slot)
 
     prove @request_links.first(Tray { helper: slot, is_received: false })

@@ -315,3 +315,16 @@ spec fn Books.only_removed(self, before: Books) -> Bool {
       @regions.get(region) is none or @keeps_region(before, region)
     }
 }
+
+// Whether the events from this position on only tell threads whose requests have ended.
+spec fn Books.only_tells_ended(self, before: Books, start: Size, events: [Event]) -> Bool {
+  every i in start..events.size {
+    if told(events[i]) is some(thread) {
+      before.parked_on(thread) is some(request) and @requests.get(request) is none
+    }
+  }
+}
+
+spec fn tells_nobody(start: Size, events: [Event]) -> Bool {
+  every i in start..events.size { told(events[i]) is none }
+}

@@ -166,6 +166,27 @@ spec fn Books.owes(self, before: Books, ending: Ending?, event: Event) -> Bool {
   }
 }
 
+// Whether, from this position on, the waiters of any one request are told most urgent first.
+spec fn Books.tells_in_order(self, start: Size, events: [Event]) -> Bool {
+  every j in start..events.size {
+    every i in start..j {
+      if told(events[i]) is some(early)
+          and told(events[j]) is some(late)
+          and @parked_on(early) == @parked_on(late) {
+        (@urgency_of(early) else 0) >= (@urgency_of(late) else 0)
+      }
+    }
+  }
+}
+
+// The thread whose wait an event ends.
+spec fn told(event: Event) -> Slot? {
+  match event {
+    :woke(thread, _) | :failed(thread, _) | :retry(thread) => thread.slot
+    :released(_, _, _) | :urgency_changed(_, _) => none
+  }
+}
+
 spec fn Books.has_freed(self, before: Books, thread: ThreadId) -> Bool {
   @threads.id_of(thread.slot) == thread
     and before.parked_on(thread.slot) is not none
