@@ -41,6 +41,13 @@ pub type Dispatcher { books: Books }
     }
   }
 
+  // Nor does a thread that has been removed.
+  claim every pub method {
+    every id: ThreadId {
+      if (old @books.threads).has_retired(id) { @books.threads.has_retired(id) }
+    }
+  }
+
   // A request that `receive` gave out goes on naming the region and page that it's for.
   claim every pub method {
     every request: Request {
@@ -65,6 +72,13 @@ pub type Dispatcher { books: Books }
   // A thread keeps its address space and its own urgency.
   claim every pub method except [set_urgency, remove_thread] {
     every thread: ThreadId { @keeps_thread(old self, thread) }
+  }
+
+  // Only `add_thread` adds one.
+  claim every pub method except [add_thread] {
+    every thread: ThreadId {
+      if @has_thread(thread) { (old self).has_thread(thread) }
+    }
   }
 
   // Only these calls add or remove a region, and none changes its extent or its helper.
@@ -165,14 +179,22 @@ Misuse is Shown {
   }
 }
 
-pub fn Dispatcher.new() -> Dispatcher { Dispatcher { books: Books.new() } }
+pub fn Dispatcher.new() -> Dispatcher {
+  claim never panics
+  claim result.request_count() == 0 and every thread: ThreadId { not result.has_thread(thread) }
+  claim every region: RegionId { result.extent_of(region) is none }
+
+  Dispatcher { books: Books.new() }
+}
 
 // Adds a running thread. Any thread can be a helper, for its own address space or another.
 pub fn Dispatcher.add_thread(edit self, space: Space, urgency: Urgency) -> ThreadId {
   claim never panics except [pool.is_full]
   claim terminates
   claim @is_running(result) and @space_of(result) == space and @own_urgency(result) == urgency
-  claim not (old self).has_thread(result)
+  claim every thread: ThreadId {
+    (thread == result) == (@has_thread(thread) and not (old self).has_thread(thread))
+  }
 
   @books.threads.add(Thread { space, own_urgency: urgency, urgency })
 }
@@ -184,6 +206,7 @@ pub fn Dispatcher.remove_thread(edit self, thread: ThreadId, edit events: List<E
   claim never panics
   claim terminates
   claim succeeds == (old self).has_thread(thread) and not @has_thread(thread)
+  claim if succeeds { @books.threads.has_retired(thread) }
   claim every other: ThreadId { other == thread or @keeps_thread(old self, other) }
 
   // The regions that it served are gone for good, and no others are.
@@ -485,12 +508,22 @@ pub fn Dispatcher.receive(edit self, helper: ThreadId) -> Request? fails Misuse 
       }
   }
 
+  // Nobody whose request is still in the inbox is more urgent than all of this one's waiters.
+  claim if succeeds and result is some(request) {
+    every wait: Wait {
+      if (old self).is_waiting(wait)
+          and wait.helper == helper
+          and (old self).is_in_inbox(wait.region, wait.page) {
+        (old self).urgency(wait.thread) <= (old self).top_urgency(request)
+      }
+    }
+  }
+
   // It only gives none if the helper has had them all.
   claim if succeeds and result is none {
-    every request: Request {
-      if @request_for(request.region, request.page) == request
-          and @helper_of(request.region) == helper {
-        (old self).gave_out(request)
+    every region: RegionId {
+      every page: Page {
+        if @helper_of(region) == helper { not (old self).is_in_inbox(region, page) }
       }
     }
   }
