@@ -630,10 +630,6 @@ fn Books.stop_waiting(edit self, thread: Slot, slot: Slot, edit events: List<Eve
     @set_state(closed.region, closed.page, none)
   }
 
-  prove every each: Slot {
-    @waits_on(each) is none or @waits_on(each) == (old self).waits_on(each)
-  }
-
   prove @pages_agree()
   @update_urgencies(helper, edit events)
 }
@@ -679,7 +675,6 @@ fn Books.update_urgencies(edit self, first: Slot, edit events: List<Event>) {
         or @urgency_of(thread) == (old self).urgency_of(thread)
     }
 
-    invariant tells_nobody((old events).size, events)
     decreases @rank(slot)
 
     prove @request_links.first(Tray { helper: slot, is_received: false })

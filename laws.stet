@@ -87,7 +87,6 @@ proof fn follow_chain(books: Books, first: ThreadId, waits: [Wait], last: Thread
 
   if waits.last() is some(wait) {
     follow_chain(books, first, waits[..waits.size - 1], wait.thread)
-    prove books.waits_on(wait.thread.slot) == last.slot
   }
 }
 

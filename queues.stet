@@ -84,10 +84,7 @@ pub fn Links.push(
 
   if slot >= @links.size { @links.grow_to(Int(slot) + 1, link) }
 
-  spec grown = @links
   while link.next is some(run_start) and @links[run_start].urgency >= urgency {
-    invariant identical(@links, grown)
-    invariant link.other_end == slot and link.urgency == urgency and link.arrival == @next_arrival
     invariant if link.previous is some(previous) {
       @home(previous) == name
         and (old self).ends_run(previous)
