@@ -79,11 +79,30 @@ Memory follows the pages in use, and not a region's size. Tables grow on the hea
 | Lend urgency down a chain of a million helpers, or name them in a circle | 25 or 50 ns |
 
 ## What's proved
-These hold for every call that doesn't panic.
-- Once `remove_region` or `replace_region` has succeeded, every later answer for that region is outdated, whatever calls come in between. So is a second answer to a request.
-- An outdated answer installs no page, reports no event and changes nothing.
-- An answer is accepted exactly when its request is outstanding and it comes from that request's helper, while the helper is running.
-- A call that fails, such as a fault that would complete a circle, leaves the dispatcher as it was.
+These hold after any sequence of calls. The claims are on the calls in [pagefault.stet](pagefault.stet) and in [laws.stet](laws.stet), and [terms.stet](terms.stet) defines their words.
+- **One request for each page.** A page never has two outstanding requests. A fault on a missing page makes a request if the page has none, and otherwise joins the one that it has.
+- **Receiving.** A running helper gets each request in its inbox once, most urgent first, and gets none only if there are none. The request names the right region, page and offset.
+- **Late answers.** Once a region has been removed or replaced, or its helper has been removed, every answer for it is outdated. So is a second answer to a request. An outdated answer installs no page, reports no event and changes nothing.
+- **Timely answers.** A request that has been received stays outstanding until it's answered or its region is gone. Until then, an answer is accepted exactly when it comes from the request's helper, while that helper is running.
+- **Circles.** Helpers never wait on each other in a circle. A fault fails with `:circle` exactly when it would complete one, and the waits that it names are that circle. `chain` lists the real waits, as far as a running thread.
+- **Waking.** A parked thread always waits on an outstanding request. Its wait only ends by an answer to that request, an interrupt, the loss of its region or its own removal. In all but the last case it gets exactly one event, with the right frame or reason. One request's waiters are told most urgent first.
+- **Urgency.** A helper is at least as urgent as every thread that waits on it, directly or through others. A thread has its own urgency, or else that of a more urgent thread that's waiting on it now. Each change is reported once.
+- **Frames.** An accepted `supply` puts its frame in the page that was asked for, which had none. `fault` and `frame_at` give that frame until `evict` returns it, or its region goes and one `:released` event reports it. Nothing else changes a page's frame.
+- **Events.** A call keeps the events that are already in the list, and adds none but those above.
+- **Regions and ids.** `add_region` succeeds exactly when its helper exists and its extent is neither empty nor overlaps another. `region_at` finds the one region that has a page. An id is never reused.
+- **Failures.** A call that fails leaves the dispatcher and the events as they were.
+- **Ending.** Every call ends, including each walk down a chain, and no link leads to a record that's gone. No call panics, apart from the cases below.
+
+### Where the proofs stop
+- What's said of a request holds for one that came from this dispatcher's `receive`. Nothing detects an id or a request from another dispatcher.
+- A call panics if memory runs out or a table is full. There's room for about 2^32 each of threads, regions, requests and pages in use in a region, and for 2^63 ids of each kind.
+- `add_region` and `replace_region` aren't proved never to panic. They add to a `SortedMap`, whose limit of 2^48 entries can't be reached here, but the prover can't rule it out. Their other claims hold for every call that doesn't panic.
+- The claims of Stet's own `Map`, `List` and `SortedMap` are assumed.
+- Nothing proves that a helper ever answers, or how long a call takes.
 
 ## What's only tested
-Everything else is tested by examples, and by comparing random runs of many threads with a plain model after every call. That covers one request for each page, finding and naming circles, what an accepted answer installs, waking every waiter once, lending urgency, releasing frames, and answers that come after their helper was removed. Indexes and the links between records are checked at run time, and a broken one would panic.
+- The order among threads or requests of equal urgency. The queues are proved to keep equals in order of arrival, but when the dispatcher sends one to the back is only tested.
+- That a request which hasn't been received is withdrawn when its last waiter leaves.
+- Which `Misuse` a bad call fails with, which region `:overlaps` names, the text of each failure, and `request_count` after any call but a fault.
+
+Examples test those, and the proved rules too. So do random runs of many threads, which are compared with a plain model after every call. They use both small and huge page numbers, frames of all 64 bits, and event lists that haven't been cleared. A script runs the benchmark's loads at full size.
