@@ -4,7 +4,7 @@ A kernel's fault dispatcher, as a Stet package. It turns a thread's missing page
 The package only keeps the books. You run the threads, own the memory and make one call at a time. It uses no ports.
 
 ## Start here
-Add it to your program with `stet add PATH/TO/THIS/FOLDER kernel/pagefault`.
+Add it to your program with `stet add PATH/TO/THIS/FOLDER kernel/pagefault`. Your first `stet prove` checks some of its proofs again, which takes about a minute.
 
 ```stet
 import kernel/pagefault { Dispatcher, Event, Extent }
