@@ -51,9 +51,9 @@ pub spec fn Dispatcher.is_in_progress(self, request: Request) -> Bool {
   @gave_out(request) and @is_pending(request)
 }
 
-// Whether a request is outstanding, and this is its helper, and the helper is running.
+// Whether a request is in progress, and this is its helper, and the helper is running.
 pub spec fn Dispatcher.can_answer(self, helper: ThreadId, request: Request) -> Bool {
-  @is_pending(request)
+  @is_in_progress(request)
     and @books.threads.has(helper)
     and @books.threads.at(helper.slot).parked_on is none
     and @books.requests.at(request.id.slot).helper == helper.slot
