@@ -56,7 +56,7 @@ A page is a number, which is an address divided by your page size. An urgency is
 | `chain` | Lists who a thread waits on, who that helper waits on, and so on. |
 | `region_at`, `frame_at`, `is_outstanding`, `request_count` | Look without changing anything. |
 
-A call that shouldn't have been made, such as an answer from the wrong helper, fails with a `Misuse`. Use ids and requests only with the dispatcher that they came from.
+A call that shouldn't have been made, such as an answer from the wrong helper, fails with a `Misuse`. Use ids and requests only with the dispatcher that they came from, since every dispatcher numbers them from 0.
 
 Calls append events to the list that you pass. Act on them after each call, and clear it.
 
@@ -94,7 +94,7 @@ These hold after any sequence of calls. The claims are on the calls in [pagefaul
 - **Ending.** Every call ends, including each walk down a chain, and no link leads to a record that's gone. No call panics, apart from the cases below.
 
 ### Where the proofs stop
-- What's said of a request holds for one that came from this dispatcher's `receive`. Nothing detects an id or a request from another dispatcher.
+- Nothing ties an id to its dispatcher, so one from another dispatcher, or from a copy, may name a different thread or region. A request from there is only accepted if one that's in progress here has the same ids, page and offset.
 - A call panics if memory runs out or a table is full. There's room for about 2^32 each of threads, regions, requests and pages in use in a region, and for 2^63 ids of each kind.
 - `add_region` and `replace_region` aren't proved never to panic. They add to a `SortedMap`, whose limit of 2^48 entries can't be reached here, but the prover can't rule it out. Their other claims hold for every call that doesn't panic.
 - The claims of Stet's own `Map`, `List` and `SortedMap` are assumed.

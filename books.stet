@@ -402,6 +402,20 @@ fn Books.start_request(edit self, helper: Slot) -> Slot? {
   slot
 }
 
+fn Books.message_for(self, slot: Slot) -> Request {
+  proved require @pages_agree() and @requests.get(slot) is not none
+  claim never panics
+
+  request = @requests.at(slot)
+  prove @state_of(request.region, request.page) == :requested(slot)
+  Request {
+    region: @regions.id_at(request.region),
+    page: request.page,
+    offset: request.page - @regions.at(request.region).extent.start,
+    id: @requests.id_at(slot),
+  }
+}
+
 // Ends a request with its helper's answer.
 fn Books.answer(edit self, request: Slot, ending: Ending, edit events: List<Event>) {
   spec was = (old @requests).get(request) else never
