@@ -1,4 +1,4 @@
-import pagefault { Dispatcher, Extent }
+import pagefault { Dispatcher, Extent, ThreadId }
 import sim
 import ./scene { Scene }
 
@@ -23,4 +23,49 @@ test "evicting a scan's pages gives back the memory that tracked them" {
   for page in 1001..11_000 { _ = s.kernel.evict(0, page) }
   expect footprint(s.kernel) <= before + 1000
   expect s.kernel.frame_at(0, 1000) == 1000
+}
+
+// The ways that a page stops being in use while its region stays.
+type Fate = evicted | refused | withdrawn
+
+type Few = Int where 0 <= it < 8
+
+// In a region of its own, `kept` pages stay present while `passing` others come and go together.
+data Burst { kept: Few, passing: u8, fate: Fate }
+
+fn pass_through(edit s: Scene, crowd: [ThreadId], first_page: Size, fate: Fate) {
+  for i, thread in crowd { _ = s.fault(thread, first_page + i) }
+  match fate {
+    :evicted => while s.kernel.receive(s.decoder) is some(request) {
+      _ = s.kernel.supply(s.decoder, request, 55, edit s.events)
+    }
+    :refused => while s.kernel.receive(s.decoder) is some(request) {
+      _ = s.kernel.refuse(s.decoder, request, edit s.events)
+    }
+    :withdrawn => for thread in crowd { s.kernel.interrupt(thread, edit s.events) }
+  }
+
+  for i in 0..crowd.size { _ = s.kernel.evict(0, first_page + i) }
+  s.events.clear()
+}
+
+test "memory follows the pages in use, however the others went" (bursts: List<Burst>) {
+  var s = Scene.new()
+  crowd = List.filled_by(255, _ => s.kernel.add_thread(0, 0))
+
+  // The room for requests is shared by all regions, and is kept, so it's counted from the start.
+  warm_up = s.kernel.add_region(Extent { space: 0, start: 1000, end: 2000 }, s.decoder)
+  pass_through(edit s, crowd, 1000, :refused)
+  s.kernel.remove_region(warm_up, edit s.events)
+
+  var allowed = footprint(s.kernel)
+  for i, burst in bursts {
+    start = 1000 * (i + 1)
+    _ = s.kernel.add_region(Extent { space: 0, start, end: start + 1000 }, s.decoder)
+    for page in start..start + burst.kept { page_in(edit s, page) }
+    pass_through(edit s, crowd[..burst.passing], start + burst.kept, burst.fate)
+
+    allowed += 1000 + 200 * burst.kept
+    expect footprint(s.kernel) <= allowed
+  }
 }
