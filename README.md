@@ -69,7 +69,9 @@ Calls append events to the list that you pass. Act on them after each call, and 
 | `:urgency_changed(thread, urgency)` | Move the thread in your run queue. |
 
 ## Speed
-Memory follows the pages in use, and not a region's size. Tables grow on the heap as they're needed. These times are from [bench/main.stet](bench/main.stet), on one core of a virtual machine. They are the best of four runs, and a single run can take up to twice as long.
+Memory follows the pages in use, and not a region's size. Tables grow on the heap as they're needed, and a region's shrinks again as its pages go. Those of threads, regions and requests keep room for the most that there have been at once.
+
+These times are from [bench/main.stet](bench/main.stet), on one core of a virtual machine. They are the best of four runs, and a single run can take up to twice as long.
 
 | Load | Time for each |
 |-|-|
@@ -103,6 +105,7 @@ These hold after any sequence of calls. The claims are on the calls in [pagefaul
 ## What's only tested
 - The order among threads or requests of equal urgency. The queues are proved to keep equals in order of arrival, but when the dispatcher sends one to the back is only tested.
 - That a request which hasn't been received is withdrawn when its last waiter leaves.
+- That memory follows the pages in use.
 - Which `Misuse` a bad call fails with, which region `:overlaps` names, the text of each failure, and `request_count` after any call but a fault.
 
 Examples test those, and the proved rules too. So do random runs of many threads, which are compared with a plain model after every call. They use both small and huge page numbers, frames of all 64 bits, and event lists that haven't been cleared. A script runs the benchmark's loads at full size.

@@ -23,7 +23,8 @@ fn supply_next(edit kernel: Dispatcher, helper: ThreadId, edit events: List<Even
   check(kernel.supply(helper, request, u64(request.page), edit events) == :accepted)
 }
 
-// One reader pages in a scan that's split into equal regions, and then touches it at random.
+// One reader pages in a scan that's split into equal regions and touches it at random, and then
+// it's all evicted.
 fn page_in(region_count: Int) {
   require region_count > 0
 
@@ -49,6 +50,10 @@ fn page_in(region_count: Int) {
       page = rng.below(scan_pages)
       check(kernel.fault(reader, page, edit events) == :present(u64(page)))
     }
+  })
+
+  timed("pages evicted until none is left, {place}", scan_pages, () => {
+    for page in 0..scan_pages { check(kernel.evict(0, page) == u64(page)) }
   })
 }
 
