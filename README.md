@@ -85,7 +85,7 @@ These hold after any sequence of calls. The claims are on the calls in [pagefaul
 - **One request for each page.** A page never has two outstanding requests. A fault on a missing page makes a request if the page has none, and otherwise joins the one that it has.
 - **Receiving.** A running helper gets each request in its inbox once, most urgent first, and gets none only if there are none. The request names the right region, page and offset.
 - **Late answers.** Once a region has been removed or replaced, or its helper has been removed, every answer for it is outdated. So is a second answer to a request. An outdated answer installs no page, reports no event and changes nothing.
-- **Timely answers.** A request that has been received stays outstanding until it's answered or its region is gone. Until then, an answer is accepted exactly when it comes from the request's helper, while that helper is running.
+- **Timely answers.** A request that has been received stays outstanding until it's answered or its region is gone. Until then, an answer is accepted exactly when it comes from the request's helper, while that helper is running. Any other fails, and is never called outdated.
 - **Circles.** Helpers never wait on each other in a circle. A fault fails with `:circle` exactly when it would complete one, and the waits that it names are that circle. `chain` lists the real waits, as far as a running thread.
 - **Waking.** A parked thread always waits on an outstanding request. Its wait only ends by an answer to that request, an interrupt, the loss of its region or its own removal. In all but the last case it gets exactly one event, with the right frame or reason. One request's waiters are told most urgent first.
 - **Urgency.** A helper is at least as urgent as every thread that waits on it, directly or through others. A thread has its own urgency, or else that of a more urgent thread that's waiting on it now. Each change is reported once.
