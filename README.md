@@ -92,7 +92,7 @@ These hold after any sequence of calls. The claims are on the calls in [pagefaul
 - **Frames.** An accepted `supply` puts its frame in the page that was asked for, which had none. `fault` and `frame_at` give that frame until `evict` returns it, or its region goes and one `:released` event reports it. Nothing else changes a page's frame.
 - **Events.** A call keeps the events that are already in the list, and adds none but those above.
 - **Regions and ids.** `add_region` succeeds exactly when its helper exists and its extent is neither empty nor overlaps another. `region_at` finds the one region that has a page. An id is never reused.
-- **Failures.** A call that fails leaves the dispatcher and the events as they were.
+- **Failures.** A call that fails leaves the dispatcher and the events as they were, and a `Misuse` says what was really wrong.
 - **Ending.** Every call ends, including each walk down a chain, and no link leads to a record that's gone. No call panics, apart from the cases below.
 
 ### Where the proofs stop
@@ -106,6 +106,6 @@ These hold after any sequence of calls. The claims are on the calls in [pagefaul
 - The order among threads or requests of equal urgency. The queues are proved to keep equals in order of arrival, but when the dispatcher sends one to the back is only tested.
 - That a request which hasn't been received is withdrawn when its last waiter leaves.
 - That memory follows the pages in use.
-- Which `Misuse` a bad call fails with, which region `:overlaps` names, the text of each failure, and `request_count` after any call but a fault.
+- That `:overlaps` names the lowest of the regions in the way, the text of each failure, and `request_count` after any call but a fault.
 
 Examples test those, and the proved rules too. So do random runs of many threads, which are compared with a plain model after every call. They use both small and huge page numbers, frames of all 64 bits, and event lists that haven't been cleared. A script runs the benchmark's loads at full size.
