@@ -65,7 +65,7 @@ type Books {
 }
 
 fn Books.new() -> Books {
-  claim result.is_sound()
+  claim result.is_sound() and result.requests_are_wanted()
 
   Books {
     threads: Pool.new(),
@@ -638,6 +638,7 @@ fn Books.stop_waiting(edit self, thread: Slot, slot: Slot, edit events: List<Eve
     or (@requests.get(slot) is none
       and not was.is_received
       and @state_of(was.region, was.page) is none)
+  claim not @is_unwanted(slot)
   claim every each: Slot {
     @parked_on(each) == if each == thread { none } else { (old self).parked_on(each) }
   }
@@ -656,6 +657,7 @@ fn Books.stop_waiting(edit self, thread: Slot, slot: Slot, edit events: List<Eve
   @waiter_links.remove(edit request.waiters, thread)
   helper = request.helper
   if request.is_received or request.waiters.first is not none {
+    prove if @first_waiter(slot) is some(waiter) { @parked_on(waiter) == slot }
     @requeue(slot)
   } else {
     closed = @remove_request(slot)
@@ -663,6 +665,7 @@ fn Books.stop_waiting(edit self, thread: Slot, slot: Slot, edit events: List<Eve
   }
 
   prove @pages_agree()
+  prove not @is_unwanted(slot)
   @update_urgencies(helper, edit events)
 }
 

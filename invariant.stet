@@ -88,6 +88,15 @@ spec fn Books.waits_are_local(self) -> Bool {
   }
 }
 
+spec fn Books.requests_are_wanted(self) -> Bool {
+  every request: Slot { not @is_unwanted(request) }
+}
+
+// Whether a request is still in an inbox, though nobody waits on it.
+spec fn Books.is_unwanted(self, request: Slot) -> Bool {
+  @tray_of(request)?.is_received == false and every thread: Slot { @parked_on(thread) != request }
+}
+
 // A parked thread ranks above its helper, so no chain can come back to where it began.
 spec fn Books.ranks_fall(self) -> Bool {
   every thread: Slot {
