@@ -82,7 +82,7 @@ These times are from [bench/main.stet](bench/main.stet), on one core of a virtua
 
 ## What's proved
 These hold after any sequence of calls. The claims are on the calls in [pagefault.stet](pagefault.stet) and in [laws.stet](laws.stet), and [terms.stet](terms.stet) defines their words.
-- **One request for each page.** A page never has two outstanding requests. A fault on a missing page makes a request if the page has none, and otherwise joins the one that it has.
+- **One request for each page.** A page never has two outstanding requests. A fault on a missing page makes a request if the page has none, and otherwise joins the one that it has. `request_count` counts those that are outstanding.
 - **Receiving.** A running helper gets each request in its inbox once, most urgent first, and gets none only if there are none. The request names the right region, page and offset, and some thread is waiting on it.
 - **Late answers.** Once a region has been removed or replaced, or its helper has been removed, every answer for it is outdated. So is a second answer to a request. An outdated answer installs no page, reports no event and changes nothing.
 - **Timely answers.** A request that has been received stays outstanding until it's answered or its region is gone. Until then, an answer is accepted exactly when it comes from the request's helper, while that helper is running. Any other fails, and is never called outdated.
@@ -105,6 +105,6 @@ These hold after any sequence of calls. The claims are on the calls in [pagefaul
 ## What's only tested
 - The order among threads or requests of equal urgency. The queues are proved to keep equals in order of arrival, but when the dispatcher sends one to the back is only tested.
 - That memory follows the pages in use.
-- That `:overlaps` names the lowest of the regions in the way, the text of each failure, and `request_count` after any call but a fault.
+- That `:overlaps` names the lowest of the regions in the way, and the text of each failure.
 
 Examples test those, and the proved rules too. So do random runs of many threads, which are compared with a plain model after every call. They use both small and huge page numbers, frames of all 64 bits, and event lists that haven't been cleared. A script runs the benchmark's loads at full size.

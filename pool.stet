@@ -79,6 +79,8 @@ pub fn Pool.remove(edit self, slot: Slot) -> T {
   record
 }
 
+pub spec fn Pool.record_count(self) -> Int { @cells.count(cell => cell.record is not none) }
+
 // The id of the record that's in a slot.
 pub spec fn Pool.id_of(self, slot: Slot) -> Id<T>? {
   if @get(slot) is none { none } else { @id_at(slot) }
