@@ -3,6 +3,9 @@
 ## Open questions
 - **Can any thread be a helper?** SPEC.md speaks of "ordinary tasks", so a helper is just a thread that a region names. A region has one helper, and not a pool of them. With a pool, a circle would only be fatal once every member was in one.
 - **Should the threads that wait on a replaced region fail?** They're told to try again, since their page is still mapped. Those on a removed region fail.
+- **Should ids be tied to their dispatcher?** Every dispatcher numbers them from 0, and a copy carries on from the same numbers. So another dispatcher's region id removes whichever region has that number here, and its request is accepted if one in progress here has the same ids, page and offset. `Dispatcher.new` could take a tag to put in each id, and a Dispatcher could be made uncopyable, which would rule out snapshots.
+- **Can one answer be delivered twice, with the same frame?** It's taken that a helper gives up a frame once it's accepted. A repeat is outdated like any second answer, so a caller that then frees the frame would free a page that's in use. A third answer, such as `:repeated`, could say so, but every caller's `match` would need it.
+- **Should a chain's length be limited?** It isn't, so no fault fails for being nested too deep, but one call can walk the whole chain. A limit would bound that time, and would refuse faults that complete no circle.
 
 ## What must always hold
 1. However many threads fault on a page, its helper has exactly one request outstanding for it.

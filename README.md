@@ -41,7 +41,7 @@ urgency_changed(#1, 1)
 [demo/main.stet](demo/main.stet) goes on to a nested fault, a circle and a late answer. Build it with `stet build demo/main.stet -o tmp/demo`, and run `tmp/demo`.
 
 ## Calls
-A page is a number, which is an address divided by your page size. An urgency is from 0 to 255, and higher is more urgent.
+A page is a number, which is an address divided by your page size, and a region can end at page 2^56 at most. An urgency is from 0 to 255, and higher is more urgent.
 
 | Call | What it does |
 |-|-|
@@ -49,7 +49,7 @@ A page is a number, which is an address divided by your page size. An urgency is
 | `add_region`, `remove_region`, `replace_region` | A region is a range of pages in one address space, with one helper. |
 | `fault` | Returns `:present`, `:asked` or `:joined`, or fails with `:unmapped` or `:circle(waits)`. |
 | `receive` | Gives a helper its most urgent new request. |
-| `supply`, `refuse` | Answer a request, and return `:accepted` or `:outdated`. Unless it's accepted, the frame is still yours to free. |
+| `supply`, `refuse` | Answer a request, and return `:accepted` or `:outdated`. Unless it's accepted, the frame is still yours to free. Once it is, don't send that frame again: the repeat is outdated, though the frame is in use. |
 | `interrupt` | Ends a thread's wait early, as for a signal or a time limit. |
 | `evict` | Makes a page missing again, and returns its frame. |
 | `set_urgency`, `urgency` | Change a thread's own urgency, and read the one to schedule it at. |
@@ -79,6 +79,8 @@ These times are from [bench/main.stet](bench/main.stet), on one core of a virtua
 | Touch those pages at random, in one region or spread over 65,536 | 130 or 600 ns |
 | Park and wake a million threads on one page, with 4 or 256 different urgencies | 80 or 850 ns |
 | Lend urgency down a chain of a million helpers, or name them in a circle | 25 or 50 ns |
+
+A fault by a helper that has requests of its own walks the chain that it would join, to look for a circle. So building one chain of such helpers from its far end takes quadratic time, which is about 3 s for 40,000.
 
 ## What's proved
 These hold after any sequence of calls. The claims are on the calls in [pagefault.stet](pagefault.stet) and in [laws.stet](laws.stet), and [terms.stet](terms.stet) defines their words.

@@ -53,6 +53,14 @@ test "a second answer is outdated, even once the page has been asked for again" 
   expect s.events == [] and s.kernel.frame_at(0, 107) is none and s.kernel.is_outstanding(second)
 }
 
+test "an answer that's repeated is outdated, and leaves its frame in the page" {
+  var s = Scene.new()
+  request = s.ask(s.ann, 107)
+  expect s.kernel.supply(s.decoder, request, 55, edit s.events) == :accepted
+  expect s.kernel.supply(s.decoder, request, 55, edit s.events) == :outdated
+  expect s.kernel.frame_at(0, 107) == 55 and s.events == [:woke(s.ann, 55)]
+}
+
 test "evicting a page that's only requested leaves its request alone" {
   var s = Scene.new()
   _ = s.ask(s.ann, 107)
