@@ -22,7 +22,7 @@
 - A refusal isn't remembered. The next fault on that page asks again.
 - After a fault fails with a circle, the other threads in it stay parked. The thread that faulted is still running, and releases them by answering or refusing its requests.
 - A parked thread can't fault, receive or answer. But an outdated answer is reported as outdated whoever gives it, even a helper that has been removed.
-- An answer to a request that this dispatcher never gave out is reported as outdated.
+- An answer to a request from another dispatcher is reported as outdated, unless it matches one in progress here in every part.
 - A thread that's removed while it's parked gets no event, which is the one exception to rule 4.
 - A region stays until it or its helper is removed, even if its address space has no threads left.
 - A new region may not overlap another, and a region can't be split or resized.
