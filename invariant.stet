@@ -19,26 +19,27 @@ spec fn Books.queues_agree(self) -> Bool {
     and every thread: Slot { @region_links.first(thread) == @first_served(thread) }
 }
 
-// Each request is its page's entry, and went to that page's helper. Each entry is for one of its
-// region's pages, and if it names a request, that request is for this page.
+// Each request is its page's entry, and went to that page's helper. Each entry names a request for
+// its own page, which is missing. A region only has entries and frames for its own pages.
 spec fn Books.pages_agree(self) -> Bool {
   (every slot: Slot {
     if @requests.get(slot) is some(request) {
-      @state_of(request.region, request.page) == :requested(slot)
+      @request_in(request.region, request.page) == slot
         and @helper_of(request.region) == request.helper
     }
   })
+    and (every region: Slot {
+      every page: Page {
+        if @request_in(region, page) is some(request) {
+          @page_of(request) == (region, page)
+            and @has_page(region, page)
+            and @frame_in(region, page) is none
+        }
+      }
+    })
     and every region: Slot {
       every page: Page {
-        if @state_of(region, page) is some(state) {
-          @extent_of(region) is some(extent)
-            and extent.start <= page < extent.end
-            and if state is :requested(request) {
-              @page_of(request) == (region, page)
-            } else {
-              true
-            }
-        }
+        if @frame_in(region, page) is not none { @has_page(region, page) }
       }
     }
 }
@@ -181,13 +182,20 @@ spec fn Books.helper_of(self, region: Slot) -> Slot? { @regions.get(region)?.hel
 
 spec fn Books.extent_of(self, region: Slot) -> Extent? { @regions.get(region)?.extent }
 
-spec fn Books.state_of(self, region: Slot, page: Page) -> PageState? {
-  (try @regions.get(region)).pages.get(page)
+spec fn Books.has_page(self, region: Slot, page: Page) -> Bool {
+  @extent_of(region) is some(extent) and extent.start <= page < extent.end
+}
+
+spec fn Books.request_in(self, region: Slot, page: Page) -> Slot? {
+  (try @regions.get(region)).requests.get(page)
+}
+
+spec fn Books.frame_in(self, region: Slot, page: Page) -> Frame? {
+  (try @regions.get(region)).frames.get(page)
 }
 
 spec fn Books.frame_at(self, space: Space, page: Page) -> Frame? {
-  :present(frame) = try @state_of(try @layout.region_at(space, page), page) else return none
-  frame
+  @frame_in(try @layout.region_at(space, page), page)
 }
 
 // These say what a step leaves alone.
@@ -275,15 +283,23 @@ spec fn Books.keeps_regions(self, before: Books) -> Bool {
   identical(@regions, before.regions) and identical(@layout, before.layout)
 }
 
-// Whether the regions are as they were, apart from one page's entry.
-spec fn Books.keeps_other_pages(self, before: Books, region: Slot, page: Page) -> Bool {
+// Whether the regions are as they were, apart from what's in their tables.
+spec fn Books.has_same_regions(self, before: Books) -> Bool {
   @regions.next_serial == before.regions.next_serial
     and identical(@layout, before.layout)
-    and (every each: Slot { @keeps_region(before, each) })
+    and every region: Slot { @keeps_region(before, region) }
+}
+
+// Whether the regions are as they were, apart from one entry in a wait queue.
+spec fn Books.keeps_other_entries(self, before: Books, region: Slot, page: Page) -> Bool {
+  @has_same_regions(before)
+    and (every each: Slot {
+      every other: Page { @frame_in(each, other) == before.frame_in(each, other) }
+    })
     and every each: Slot {
       every other: Page {
         if each != region or other != page {
-          @state_of(each, other) == before.state_of(each, other)
+          @request_in(each, other) == before.request_in(each, other)
         }
       }
     }

@@ -1,0 +1,48 @@
+// A hash table keyed by page, whose memory follows the entries that it has now.
+
+import ./layout { Page }
+
+pub type PageTable<Entry: Equal + Copy + Owned> {
+  pub readonly entries: Map<Page, Entry>,
+  peak_size: Size,  // The most entries that it has had since it last shrank.
+}
+
+pub fn PageTable.new() -> PageTable<Entry> {
+  claim every page: Page { result.get(page) is none }
+
+  PageTable { entries: Map(), peak_size: 0 }
+}
+
+pub fn PageTable.get(self, page: Page) -> Entry? { @entries.get(page) }
+
+// Gives a page an entry. If it already has one, it keeps that, and this returns false.
+pub fn PageTable.add(edit self, page: Page, take entry: Entry) -> Bool {
+  claim never panics
+  claim result == ((old self).get(page) is none)
+  claim @get(page) == ((old self).get(page) else entry) and @changed_only(old self, page)
+
+  size = @entries.size
+  _ = @entries.position_or_insert(page, entry)
+  @peak_size = max(@peak_size, @entries.size)
+  @entries.size > size
+}
+
+pub fn PageTable.remove(edit self, page: Page) -> Entry? {
+  claim never panics
+  claim result == (old self).get(page) and @get(page) is none and @changed_only(old self, page)
+
+  removed = @entries.swap_remove(page)
+
+  // A Map keeps its room. This gives it back once three quarters of the entries have gone, so their
+  // removals pay for the work.
+  if @entries.size < @peak_size / 4 {
+    @entries.shrink_to_fit()
+    @peak_size = @entries.size
+  }
+
+  removed
+}
+
+pub spec fn PageTable.changed_only(self, before: PageTable<Entry>, page: Page) -> Bool {
+  every other: Page { other == page or @get(other) == before.get(other) }
+}
