@@ -10,6 +10,7 @@ pub type Thread {
   own_urgency: Urgency,
   urgency: Urgency,  // Its own, or that of its most urgent request if that's higher.
   parked_on: Slot? = none,
+  touched: Page = 0,      // While it's parked, the page of the tile that it needs.
   last_region: Slot = 0,  // Only a guess at where its next fault will be.
 
   // As a helper, the outstanding requests that it has yet to receive, and those that it has.
@@ -20,28 +21,35 @@ pub type Thread {
 
 pub type Region {
   extent: Extent,
+  tile_size: TileSize,
   helper: Slot,
   frames: PageTable<Frame> = PageTable.new(),
 
-  // This is the hashed wait queue. A page has one entry, so it can't have two requests.
+  // This is the hashed wait queue. A tile has one entry, so it can't have two requests.
   requests: PageTable<Slot> = PageTable.new(),
+}
+
+fn Region.tiling(self) -> Tiling {
+  Tiling { start: @extent.start, end: @extent.end, size: @tile_size }
 }
 
 // A request that hasn't been answered. It's queued at the urgency of its most urgent waiter.
 type Outstanding {
   region: Slot,
-  page: Page,
+  page: Page,  // Its tile's first.
   helper: Slot,
   waiters: Queue = Queue.new(),
   is_received: Bool = false,
 }
 
-// Why the waits on a request end.
-type Ending = supplied(Frame) | failed(Reason) | replaced
+// Why the waits on a request end. A tile that's supplied comes with its first page and its frames.
+type Ending = supplied(Page, [Frame]) | failed(Reason) | replaced
 
-fn Ending.event_for(self, thread: ThreadId) -> Event {
+fn Ending.event_for(self, thread: ThreadId, touched: Page) -> Event {
+  proved require @covers(touched)
+
   match self {
-    :supplied(frame) => :woke(thread, frame)
+    :supplied(tile, frames) => :woke(thread, frames[touched - tile])
     :failed(reason) => :failed(thread, reason)
     :replaced => :retry(thread)
   }
@@ -129,7 +137,7 @@ fn Books.chain_from(self, first: Slot) -> List<Wait> {
     decreases @rank(thread)
 
     request = @requests.at(slot)
-    waits.push(@wait(thread, request.region, request.page))
+    waits.push(@wait(thread, request.region, @threads.at(thread).touched))
     thread = request.helper
   }
 
@@ -156,7 +164,7 @@ fn Books.wait(self, thread: Slot, region: Slot, page: Page) -> Wait {
 
 // This doesn't claim that it never panics, since the prover can neither rule out nor excuse the
 // panic that a SortedMap has at 2^48 entries.
-fn Books.open_region(edit self, extent: Extent, helper: Slot) -> RegionId {
+fn Books.open_region(edit self, extent: Extent, tile_size: TileSize, helper: Slot) -> RegionId {
   proved require @is_sound() and @threads.get(helper) is not none
   proved require extent.start < extent.end and @layout.has_room_for(extent)
   claim terminates
@@ -169,6 +177,7 @@ fn Books.open_region(edit self, extent: Extent, helper: Slot) -> RegionId {
     and @regions.next_serial == result.serial + 1
   claim (old @regions).get(result.slot) is none and @regions.changed_only(old @regions, result.slot)
   claim @extent_of(result.slot) == extent and @helper_of(result.slot) == helper
+  claim @tiling_of(result.slot)?.size == tile_size
   claim every page: Page {
     @frame_in(result.slot, page) is none and @request_in(result.slot, page) is none
   }
@@ -176,7 +185,7 @@ fn Books.open_region(edit self, extent: Extent, helper: Slot) -> RegionId {
   claim @keeps_urgencies(old self) and @keeps_queues(old self)
   claim @keeps_frames(old self)
 
-  region = @regions.add(Region { extent, helper })
+  region = @regions.add(Region { extent, tile_size, helper })
   @layout.add(extent, region.slot)
   @region_links.push(edit @threads.at(helper).served_regions, proof_only(helper), region.slot, 0)
   proof layout_finds_regions(old self)
@@ -190,7 +199,7 @@ fn Books.close_region(edit self, region: Slot, ending: Ending, edit events: List
     and @pages_agree()
     and @layout_agrees()
     and @regions.get(region) is not none
-  proved require @urgencies_agree(@helper_of(region), none)
+  proved require @urgencies_agree(@helper_of(region), none) and ending is not :supplied(_, _)
   claim never panics
   claim terminates
   claim @queues_agree()
@@ -345,37 +354,36 @@ fn Books.remove_thread(edit self, thread: Slot) {
   _ = @threads.remove(thread)
 }
 
-// Sets a page's entry in the wait queue, or removes it.
-fn Books.set_request(edit self, region: Slot, page: Page, request: Slot?) {
+// Sets a tile's entry in the wait queue, or removes it.
+fn Books.set_request(edit self, region: Slot, tile: Page, request: Slot?) {
   proved require @queues_agree() and @regions.get(region) is not none
-  proved require request is none or @request_in(region, page) is none
+  proved require request is none or @request_in(region, tile) is none
   claim never panics
   claim @queues_agree()
-    and @keeps_other_entries(old self, region, page)
-    and @request_in(region, page) == request
+    and @keeps_other_entries(old self, region, tile)
+    and @request_in(region, tile) == request
   claim @keeps_threads(old self) and @keeps_waits(old self) and @keeps_requests(old self)
   claim @keeps_urgencies(old self) and @keeps_queues(old self)
 
   edit requests = @regions.at(region).requests
-  if request is some(slot) { _ = requests.add(page, slot) } else { _ = requests.remove(page) }
+  if request is some(slot) { _ = requests.add(tile, slot) } else { _ = requests.remove(tile) }
 }
 
-fn Books.open_request(edit self, region: Slot, page: Page, urgency: Urgency) -> Slot {
+fn Books.open_request(edit self, region: Slot, tile: Page, urgency: Urgency) -> Slot {
   proved require @queues_agree() and @pages_agree()
-  proved require @request_in(region, page) is none and @frame_in(region, page) is none
-  proved require @extent_of(region) is some(extent) and extent.start <= page < extent.end
+  proved require @request_in(region, tile) is none and @can_ask_for(region, tile)
   proved require @urgencies_agree(none, none)
   claim never panics except [pool.is_full]
   claim @queues_agree() and @pages_agree() and @keeps_threads(old self) and @keeps_waits(old self)
-  claim @keeps_other_requests(old self, result) and @keeps_other_entries(old self, region, page)
-  claim @is_new_request(old self, result) and @request_in(region, page) == result
+  claim @keeps_other_requests(old self, result) and @keeps_other_entries(old self, region, tile)
+  claim @is_new_request(old self, result) and @request_in(region, tile) == result
   claim @urgencies_agree(@helper_of(region), result) and @keeps_urgencies(old self)
 
   helper = @regions.at(region).helper
-  request = @requests.add(Outstanding { region, page, helper }).slot
+  request = @requests.add(Outstanding { region, page: tile, helper }).slot
   spec tray = Tray { helper, is_received: false }
   @request_links.push(edit @threads.at(helper).inbox, proof_only(tray), request, urgency)
-  @set_request(region, page, request)
+  @set_request(region, tile, request)
   request
 }
 
@@ -426,10 +434,12 @@ fn Books.message_for(self, slot: Slot) -> Request {
   claim never panics
 
   request = @requests.at(slot)
+  tiling = @regions.at(request.region).tiling()
   Request {
     region: @regions.id_at(request.region),
     page: request.page,
-    offset: request.page - @regions.at(request.region).extent.start,
+    offset: request.page - tiling.start,
+    page_count: tiling.page_count(request.page),
     id: @requests.id_at(slot),
   }
 }
@@ -439,6 +449,7 @@ fn Books.answer(edit self, request: Slot, ending: Ending, edit events: List<Even
   spec was = (old @requests).get(request) else never
 
   proved require @is_sound() and @requests.get(request) is not none
+  proved require @can_tell_waiters(request, ending)
   claim never panics
   claim terminates
   claim @is_sound() and @keeps_threads(old self) and @only_ended_requests(old self)
@@ -456,10 +467,32 @@ fn Books.answer(edit self, request: Slot, ending: Ending, edit events: List<Even
 
   @update_urgencies(closed.helper, edit events)
   prove @pages_agree()
-  prove @waits_are_local()
+  prove @waits_agree()
 }
 
-// Ends a request and unparks its waiters. The caller has to update the page's entry, and the
+// Gives each missing page of an answered tile its frame, and returns the other frames.
+fn Books.install(edit self, region: Slot, tile: Page, frames: [Frame]) -> List<Frame> {
+  spec tiling = (old self).tiling_of(region) else never
+
+  proved require @is_sound() and @tile_of(region, tile) == tile
+  proved require @request_in(region, tile) is none and frames.size == tiling.page_count(tile)
+  claim never panics
+  claim terminates
+  claim @is_sound() and @only_changed_frames(old self)
+  claim every each: Slot {
+    every page: Page {
+      offered: Frame? = if each == region { frames.get(page - tile) } else { none }
+      @frame_in(each, page) == ((old self).frame_in(each, page) else offered)
+    }
+  }
+
+  claim result == (old @regions).at(region).frames.surplus(tile, frames)
+
+  proof tiles.tile_has_its_pages(tiling, tile)
+  @regions.at(region).frames.fill(tile, frames)
+}
+
+// Ends a request and unparks its waiters. The caller has to update the tile's entry, and the
 // helper's urgency.
 fn Books.close_request(
   edit self,
@@ -469,6 +502,7 @@ fn Books.close_request(
 ) -> Outstanding {
   proved require @queues_agree() and @requests.get(request) is not none
   proved require @urgencies_agree(@tray_of(request)?.helper, none)
+  proved require @can_tell_waiters(request, ending)
   claim never panics
   claim terminates
   claim @queues_agree() and @keeps_threads(old self) and @keeps_regions(old self)
@@ -505,7 +539,7 @@ fn Books.close_request(
     decreases @waiter_links.member_count()
 
     @threads.at(waiter).parked_on = none
-    events.push(ending.event_for(@threads.id_at(waiter)))
+    events.push(ending.event_for(@threads.id_at(waiter), @threads.at(waiter).touched))
   }
 
   @remove_request(request)
@@ -534,12 +568,13 @@ fn Books.remove_request(edit self, request: Slot) -> Outstanding {
   removed
 }
 
-// Parks a running thread on a missing page's request, which it opens if the page has none.
+// Parks a running thread on the request for a missing page's tile, which it opens if need be.
 fn Books.wait_for(
   edit self,
   thread: Slot,
   region: Slot,
   page: Page,
+  tile: Page,
   joined: Slot?,
   edit events: List<Event>,
 ) {
@@ -547,11 +582,12 @@ fn Books.wait_for(
 
   proved require @is_sound() and @parked_on(thread) is none
   proved require @space_of(thread) is some(space) and @maps(region, space, page)
-  proved require @request_in(region, page) == joined and @frame_in(region, page) is none
+  proved require @tile_of(region, page) == tile
+  proved require @request_in(region, tile) == joined and @frame_in(region, page) is none
   proved require @end_of_chain(helper) != thread
   claim never panics except [pool.is_full]
   claim terminates
-  claim @is_sound() and @has_same_threads(old self) and @keeps_other_entries(old self, region, page)
+  claim @is_sound() and @has_same_threads(old self) and @keeps_other_entries(old self, region, tile)
   claim every other: Slot {
     if other != thread {
       @parked_on(other) == (old self).parked_on(other)
@@ -560,7 +596,8 @@ fn Books.wait_for(
   }
 
   claim @parked_on(thread) is some(request)
-    and @request_in(region, page) == request
+    and @touched(thread) == page
+    and @request_in(region, tile) == request
     and @keeps_other_requests(old self, request)
     and if joined is none {
       @is_new_request(old self, request)
@@ -574,7 +611,8 @@ fn Books.wait_for(
   @ranks = proof_only(@ranks_with_wait(thread, helper))
   prove @ranks_fall() and @rank(helper) < @rank(thread)
   @threads.at(thread).last_region = region
-  slot = joined else @open_request(region, page, @threads.at(thread).urgency)
+  @threads.at(thread).touched = page
+  slot = joined else @open_request(region, tile, @threads.at(thread).urgency)
   prove @tray_of(slot)?.helper == helper
   prove @keeps_waits(old self)
   @park(thread, slot, edit events)
@@ -583,7 +621,7 @@ fn Books.wait_for(
   }
 
   prove @pages_agree()
-  prove @waits_are_local()
+  prove @waits_agree()
 }
 
 fn Books.park(edit self, thread: Slot, request: Slot, edit events: List<Event>) {
@@ -619,7 +657,7 @@ fn Books.park(edit self, thread: Slot, request: Slot, edit events: List<Event>) 
 }
 
 // A request that nobody wants is withdrawn, unless the helper has received it. Then it has to stay,
-// or the next fault would ask for a page that's already being worked on.
+// or the next fault would ask for a tile that's already being worked on.
 fn Books.stop_waiting(edit self, thread: Slot, slot: Slot, edit events: List<Event>) {
   spec was = (old @requests).get(slot) else never
 

@@ -27,6 +27,31 @@ pub fn PageTable.add(edit self, page: Page, take entry: Entry) -> Bool {
   @entries.size > size
 }
 
+// Offers an entry to each page from `first` on, and returns those whose pages already had one.
+pub fn PageTable.fill(edit self, first: Page, offered: [Entry]) -> List<Entry> {
+  proved require first + offered.size <= 1 << 56
+  claim never panics
+  claim terminates
+  claim every page: Page {
+    @get(page) == ((old self).get(page) else offered.get(page - first))
+  }
+
+  claim result == (old self).surplus(first, offered)
+
+  var left_over = List<Entry>()
+  for i, entry in offered {
+    invariant every page: Page {
+      @get(page) == ((old self).get(page) else offered[..i].get(page - first))
+    }
+
+    invariant left_over == (old self).surplus(first, offered[..i])
+
+    if not @add(first + i, entry) { left_over.push(entry) }
+  }
+
+  left_over
+}
+
 pub fn PageTable.remove(edit self, page: Page) -> Entry? {
   claim never panics
   claim result == (old self).get(page) and @get(page) is none and @changed_only(old self, page)
@@ -45,4 +70,12 @@ pub fn PageTable.remove(edit self, page: Page) -> Entry? {
 
 pub spec fn PageTable.changed_only(self, before: PageTable<Entry>, page: Page) -> Bool {
   every other: Page { other == page or @get(other) == before.get(other) }
+}
+
+// Of the entries for the pages from `first` on, those whose pages already have one, in order.
+pub spec fn PageTable.surplus(self, first: Page, offered: [Entry]) -> [Entry] {
+  last = offered.last() else return []
+  earlier = @surplus(first, offered[..offered.size - 1])
+  is_taken = Page.of(first + offered.size - 1) is some(page) and @get(page) is not none
+  if is_taken { earlier + [last] } else { earlier }
 }

@@ -2,12 +2,22 @@
 // works urgencies out from nothing. It borrows the real one's ids as names, and calls none of its
 // code.
 
-import pagefault { Answer, Event, Extent, FaultError, Misuse, Outcome, RegionId, ThreadId, Wait }
+import pagefault {
+  Event, Extent, FaultError, Misuse, Outcome, RegionId, ThreadId, TileAnswer, Wait,
+}
 
 pub data Thread { id: ThreadId, space: u32, own_urgency: u8 }
-pub data Region { id: RegionId, extent: Extent, helper: ThreadId }
+pub data Region { id: RegionId, extent: Extent, helper: ThreadId, tile_size: Int }
 pub data Present { region: RegionId, page: Size, frame: u64 }
-pub data Asked { number: Int, region: RegionId, page: Size, helper: ThreadId, is_received: Bool }
+pub data Asked { number: Int, region: RegionId, tile: Tile, helper: ThreadId, is_received: Bool }
+pub data Tile { first: Size, last: Size }
+
+fn Region.tile_with(self, page: Size) -> Tile {
+  first = @extent.start + (page - @extent.start) / @tile_size * @tile_size
+  Tile { first, last: min(first + @tile_size, @extent.end) - 1 }
+}
+
+pub fn Tile.page_count(self) -> Int { @last - @first + 1 }
 
 pub data Model {
   threads: List<Thread> = [],
@@ -54,7 +64,9 @@ pub fn Model.urgency(self, id: ThreadId) -> u8 {
 }
 
 pub fn Model.waits_for(self, asked: Asked) -> List<Wait> {
-  @waits.filter(wait => wait.region == asked.region and wait.page == asked.page)
+  @waits.filter(
+    wait => wait.region == asked.region and asked.tile.first <= wait.page <= asked.tile.last
+  )
 }
 
 fn Model.most_urgent_first(self, waits: [Wait]) -> List<Wait> {
@@ -122,14 +134,15 @@ pub fn Model.fault(edit self, thread: ThreadId, page: Size) -> Outcome {
   if chain.any(link => link.helper == thread) { fail FaultError.circle(chain) }
 
   @waits.push(wait)
-  if @asked.any(asked => asked.region == region.id and asked.page == page) {
+  tile = region.tile_with(page)
+  if @asked.any(asked => asked.region == region.id and asked.tile == tile) {
     return :joined(region.helper)
   }
 
   @asked.push(Asked {
     number: @next_number,
     region: region.id,
-    page,
+    tile,
     helper: region.helper,
     is_received: false,
   })
@@ -149,25 +162,37 @@ pub fn Model.receive(edit self, helper: ThreadId) -> Asked? {
   next
 }
 
-// An answer with no frame is a refusal.
-pub fn Model.answer(edit self, helper: ThreadId, number: Int, frame: u64?) -> Answer {
+// An answer of none is a refusal.
+pub fn Model.answer(edit self, helper: ThreadId, number: Int, answer: List<u64>?) -> TileAnswer {
   asked: Asked = @asked.first_where(each => each.number == number) else return :outdated
   @check_running(helper)
   if helper != asked.helper { fail Misuse.not_the_helper }
 
+  var spare = List<u64>()
+  space = @region(asked.region).extent.space
+  if answer is some(frames) {
+    if frames.size != asked.tile.page_count() { fail Misuse.wrong_frame_count }
+    for i, frame in frames {
+      page = asked.tile.first + i
+      if @frame_at(space, page) is none {
+        @present.push(Present { region: asked.region, page, frame })
+      } else {
+        spare.push(frame)
+      }
+    }
+  }
+
   for wait in @most_urgent_first(@waits_for(asked)) {
-    @events.push(
-      if frame is some(f) { :woke(wait.thread, f) } else { :failed(wait.thread, :refused) }
-    )
+    @events.push(match @frame_at(space, wait.page) {
+      some(frame) => :woke(wait.thread, frame)
+      none => :failed(wait.thread, :refused)
+    })
+
     @waits.retain(other => other != wait)
   }
 
-  if frame is some(f) {
-    @present.push(Present { region: asked.region, page: asked.page, frame: f })
-  }
-
   @asked.retain(other => other.number != number)
-  :accepted
+  :accepted(spare)
 }
 
 pub fn Model.evict(edit self, space: u32, page: Size) -> u64? {
