@@ -15,6 +15,21 @@ pub fn PageTable.new() -> PageTable<Entry> {
 
 pub fn PageTable.get(self, page: Page) -> Entry? { @entries.get(page) }
 
+// Whether every page from `start` up to `end` has an entry.
+pub fn PageTable.has_all(self, start: Page, end: Page) -> Bool {
+  claim never panics
+  claim terminates
+  claim result != @has_gap(start, end)
+
+  for page in start..end {
+    invariant not @has_gap(start, page)
+
+    if @get(page) is none { return false }
+  }
+
+  true
+}
+
 // Gives a page an entry. If it already has one, it keeps that, and this returns false.
 pub fn PageTable.add(edit self, page: Page, take entry: Entry) -> Bool {
   claim never panics
@@ -66,6 +81,10 @@ pub fn PageTable.remove(edit self, page: Page) -> Entry? {
   }
 
   removed
+}
+
+pub spec fn PageTable.has_gap(self, start: Page, end: Page) -> Bool {
+  any page: Page { start <= page < end and @get(page) is none }
 }
 
 pub spec fn PageTable.changed_only(self, before: PageTable<Entry>, page: Page) -> Bool {

@@ -25,6 +25,32 @@ pub fn Tiling.page_count(self, tile: Page) -> TileSize {
   min(@size, @end - tile)
 }
 
+// The page after a tile's last.
+pub fn Tiling.end_of(self, tile: Page) -> Page {
+  proved require @tile_of(tile) == tile
+  claim never panics
+  claim result == tile + @page_count(tile) and (result == @end or @tile_of(result) == result)
+
+  proof index_splits((tile - @start) / @size + 1, 0, @size)
+  tile + @page_count(tile)
+}
+
+// Counts the tiles that have a page from `start` up to `end`.
+pub fn Tiling.count_touched(self, start: Page, end: Page) -> Int {
+  proved require @start <= start < end <= @end
+  claim never panics
+  claim result == @number_of(end - 1) - @number_of(start) + 1
+
+  (end - @first_page(start)).ceil_div(@size)
+}
+
+// How many tiles come before the one that has this page.
+pub spec fn Tiling.number_of(self, page: Int) -> Int {
+  opaque
+
+  (page - @start) / @size
+}
+
 // The tile that has a page, if any does. It's opaque to keep division out of the other proofs.
 pub spec fn Tiling.tile_of(self, page: Page) -> Page? {
   opaque

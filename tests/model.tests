@@ -3,13 +3,22 @@
 // code.
 
 import pagefault {
-  Event, Extent, FaultError, Misuse, Outcome, RegionId, ThreadId, TileAnswer, Wait,
+  Event, Extent, FaultError, Misuse, Outcome, ReadAhead, RegionId, ThreadId, TileAnswer, Wait,
 }
 
 pub data Thread { id: ThreadId, space: u32, own_urgency: u8 }
 pub data Region { id: RegionId, extent: Extent, helper: ThreadId, tile_size: Int }
 pub data Present { region: RegionId, page: Size, frame: u64 }
-pub data Asked { number: Int, region: RegionId, tile: Tile, helper: ThreadId, is_received: Bool }
+
+pub data Asked {
+  number: Int,
+  region: RegionId,
+  tile: Tile,
+  helper: ThreadId,
+  is_received: Bool = false,
+  is_reading_ahead: Bool,  // Until it's joined or received.
+}
+
 pub data Tile { first: Size, last: Size }
 
 fn Region.tile_with(self, page: Size) -> Tile {
@@ -135,28 +144,63 @@ pub fn Model.fault(edit self, thread: ThreadId, page: Size) -> Outcome {
 
   @waits.push(wait)
   tile = region.tile_with(page)
-  if @asked.any(asked => asked.region == region.id and asked.tile == tile) {
-    return :joined(region.helper)
+  at = @find_request(region, tile) else {
+    @ask(region, tile, is_reading_ahead: false)
+    return :asked(region.helper)
   }
 
-  @asked.push(Asked {
-    number: @next_number,
-    region: region.id,
-    tile,
-    helper: region.helper,
-    is_received: false,
-  })
+  if @asked[at].is_reading_ahead {
+    _ = @asked.remove(at)
+    @ask(region, tile, is_reading_ahead: false)
+  }
 
+  :joined(region.helper)
+}
+
+fn Model.find_request(self, region: Region, tile: Tile) -> Int? {
+  @asked.find_where(asked => asked.region == region.id and asked.tile == tile)
+}
+
+fn Model.ask(edit self, region: Region, tile: Tile, is_reading_ahead: Bool) {
+  number = @next_number
+  @asked.push(Asked { number, region: region.id, tile, helper: region.helper, is_reading_ahead })
   @next_number += 1
-  :asked(region.helper)
+}
+
+pub fn Model.read_ahead(edit self, id: RegionId, start: Size, end: Size) -> ReadAhead {
+  region = @region(id)
+  (from, to) = (max(start, region.extent.start), min(end, region.extent.end))
+
+  // This only spares the loop below from ranges that it would never finish.
+  if to - from > 65_536 * region.tile_size { fail Misuse.too_many_tiles }
+
+  var tiles = List<Tile>(), count = 0
+  for page in from..to { tiles.push(region.tile_with(page)) }
+  tiles.dedup()
+  if tiles.size > 65_536 { fail Misuse.too_many_tiles }
+
+  for tile in tiles {
+    present = @present.count(p => p.region == id and tile.first <= p.page <= tile.last)
+    if present < tile.page_count() and @find_request(region, tile) is none {
+      @ask(region, tile, is_reading_ahead: true)
+      count += 1
+    }
+  }
+
+  ReadAhead { count, helper: region.helper }
 }
 
 pub fn Model.receive(edit self, helper: ThreadId) -> Asked? {
   @check_running(helper)
   inbox = @asked.filter(asked => asked.helper == helper and not asked.is_received)
-  next: Asked = try inbox.sorted_by(asked => -Int(@request_urgency(asked))).first()
+  next: Asked = try inbox
+    .sorted_by(asked => (@waits_for(asked).is_empty(), -Int(@request_urgency(asked))))
+    .first()
   for edit asked in @asked {
-    if asked.number == next.number { asked.is_received = true }
+    if asked.number == next.number {
+      asked.is_received = true
+      asked.is_reading_ahead = false
+    }
   }
 
   next
@@ -219,5 +263,7 @@ pub fn Model.remove_thread(edit self, id: ThreadId) {
 
 fn Model.stop_waiting(edit self, id: ThreadId) {
   @waits.retain(wait => wait.thread != id)
-  @asked = @asked.filter(asked => asked.is_received or not @waits_for(asked).is_empty())
+  @asked = @asked.filter(
+    asked => asked.is_received or asked.is_reading_ahead or not @waits_for(asked).is_empty()
+  )
 }

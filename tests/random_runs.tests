@@ -32,6 +32,7 @@ const huge = Scale {
   ],
 }
 
+// Only the runs with tiles read ahead.
 const small_tiled = Scale { ..small, max_tile_size: 3 }
 const huge_tiled = Scale { ..huge, max_tile_size: 3 }
 
@@ -48,6 +49,7 @@ table Move       | weight: Int {
   supply         | 6
   refuse         | 3
   evict          | 8
+  read_ahead     | 5
 }
 
 data Message { request: Request, number: Int, helper: ThreadId }
@@ -137,6 +139,7 @@ fn Run.make(edit self, move: Move) {
     :supply => @answer(thread, is_refusal: false)
     :refuse => @answer(thread, is_refusal: true)
     :evict => expect @kernel.evict(space, page) == @model.evict(space, page)
+    :read_ahead => @read_ahead(page)
   }
 }
 
@@ -166,6 +169,35 @@ fn Run.replace_region(edit self, helper: ThreadId) {
     @model.remove_region(region, id => :retry(id))
     @note_region(model.Region { ..replaced, id: replacement, helper })
   })
+}
+
+fn Run.pick_region(edit self) -> RegionId? {
+  live = @model.regions.map(region => region.id)
+  region: RegionId = try @rng.choice(if @rng.below(10) == 0 { @regions } else { live })
+  region
+}
+
+// The range is short, and may be backward or outside the region, or else it's too long for any
+// tiles here. The model is too slow for those in between, which read_ahead.tests has.
+fn Run.read_ahead(edit self, near: Size) {
+  region = @pick_region() else return
+  extent = @model.regions.first_where(each => each.id == region)?.extent
+  base = if extent is some(own) and @rng.below(2) == 0 { own.start } else { near }
+  start = max(base - @rng.below(3), 0)
+  is_vast = extent is some(own) and own.end - max(start, own.start) > 1 << 20
+  end = if is_vast and @rng.below(4) == 0 {
+    1 << 56
+  } else {
+    (start + @rng.below(10) - 1).clamp(0, 1 << 56)
+  }
+
+  expected = @model.read_ahead(region, start, end) catch e {
+    expect @kernel.read_ahead(region, start, end) fails e
+    return
+  }
+
+  expect @kernel.read_ahead(region, start, end) == expected
+  if expected.count >= 2 { @seen.add("several read ahead") }
 }
 
 fn Run.receive(edit self, helper: ThreadId) {
@@ -255,6 +287,11 @@ fn Run.step(edit self, move: Move) {
   @make(move)
   @model.settle(before)
   @check_events(before, unread)
+  if move is :fault
+      and @model.asked.count(a => a.is_reading_ahead)
+        < before.asked.count(a => a.is_reading_ahead) {
+    @seen.add("reading ahead joined")
+  }
 
   expect @kernel.request_count() == @model.asked.size
   for thread in @model.threads {
@@ -277,7 +314,9 @@ fn Run.step(edit self, move: Move) {
 
 // Returns which of the rarer situations came up.
 fn run(seed: u64, scale: Scale, steps: Int) -> Set<Text> {
-  moves = Move.all.flat_map(move => List.filled(move.weight, move))
+  moves = Move.all
+    .filter(move => scale.max_tile_size > 1 or move is not :read_ahead)
+    .flat_map(move => List.filled(move.weight, move))
   var world = Run { rng: random.new(seed), scale, kernel: Dispatcher.new() }
   for _ in 0..6 { world.add_thread() }
   for _ in 0..steps { world.step(moves[world.rng.below(moves.size)]) }
@@ -303,7 +342,7 @@ test "a long run agrees with the model, and reaches the hard cases" {
   }
 }
 
-test "so does a long run with tiles" {
+test "so does a long run with tiles and reading ahead" {
   set_time_limit(120s)
   seen = run(1, each(small_tiled, huge_tiled), 20_000)
   for wanted in [
@@ -312,6 +351,8 @@ test "so does a long run with tiles" {
     "three woken",
     "spare frames",
     "wrong frame count",
+    "several read ahead",
+    "reading ahead joined",
   ] {
     expect seen.has(wanted)
   }
