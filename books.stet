@@ -514,6 +514,54 @@ fn Books.ask_ahead(edit self, region: Slot, tile: Page) -> Bool {
   true
 }
 
+// Withdraws a region's requests that are still only reading ahead, and counts them.
+fn Books.cancel_read_ahead(edit self, region: Slot) -> Size {
+  proved require @is_sound() and @regions.get(region) is not none
+  claim never panics
+  claim terminates
+  claim @is_sound() and @only_changed_reading_ahead(old self, region) and @only_removed(old self)
+  claim @requests.size() == (old @requests).size() - result
+  claim every request: Slot {
+    (@requests.get(request) is not none)
+      == ((old @requests).get(request) is some(was)
+        and (was.region != region or was.stage != :ahead))
+  }
+
+  count_before = @requests.size()
+  entries = copy @regions.at(region).requests.entries
+  for tile, request in entries {
+    invariant @is_sound()
+      and @only_changed_reading_ahead(old self, region)
+      and @only_removed(old self)
+    invariant @requests.size() <= count_before
+    invariant every each: Slot {
+      (@requests.get(each) is not none)
+        == ((old @requests).get(each) is some(was)
+          and (was.region != region or was.stage != :ahead or _rest.has(was.page)))
+    }
+
+    prove (old self).request_in(region, tile) == request
+    if @requests.at(request).stage is :ahead { @cancel_request(request) }
+  }
+
+  count_before - @requests.size()
+}
+
+fn Books.cancel_request(edit self, request: Slot) {
+  spec was = (old @requests).get(request) else never
+
+  proved require @is_sound() and @stage_of(request) == :ahead
+  claim never panics
+  claim @is_sound()
+    and @only_changed_reading_ahead(old self, was.region)
+    and @only_removed(old self)
+  claim @requests.get(request) is none and @keeps_other_requests(old self, request)
+  claim @requests.size() == (old @requests).size() - 1
+
+  closed = @remove_request(request)
+  @set_request(closed.region, closed.page, none)
+}
+
 fn Books.message_for(self, slot: Slot) -> Request {
   proved require @pages_agree() and @requests.get(slot) is not none
   claim never panics
@@ -645,8 +693,12 @@ fn Books.remove_request(edit self, request: Slot) -> Outstanding {
     and @keeps_other_requests(old self, request)
     and @requests.next_serial == old @requests.next_serial
   claim identical((old @requests).get(request), some(result))
+  claim @requests.size() == (old @requests).size() - 1
   claim identical(@region_links, old @region_links)
   claim @urgencies_agree(result.helper, none) and @keeps_urgencies(old self)
+  claim if result.stage == :ahead and (old self).urgencies_agree(none, none) {
+    @urgencies_agree(none, none)
+  }
 
   removed = @requests.remove(request)
   @request_links.remove(edit @threads.at(removed.helper).queue_at(removed.stage), request)

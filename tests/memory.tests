@@ -25,6 +25,18 @@ test "evicting a scan's pages gives back the memory that tracked them" {
   expect s.kernel.frame_at(0, 1000) == 1000
 }
 
+test "canceling gives back the memory that a region used for reading ahead" {
+  var s = Scene.new(), footprints = List<Int>()
+  for space in u32(1)..=3 {
+    region = s.kernel.add_region(Extent { space, start: 0, end: 10_000 }, s.decoder)
+    _ = s.kernel.read_ahead(region, 0, 10_000)
+    expect s.kernel.cancel_read_ahead(region) == 10_000
+    footprints.push(footprint(s.kernel))
+  }
+
+  expect footprints[2] <= footprints[0] + 2000
+}
+
 // The ways that a page stops being in use while its region stays.
 type Fate = evicted | refused | withdrawn
 

@@ -190,6 +190,13 @@ pub fn Model.read_ahead(edit self, id: RegionId, start: Size, end: Size) -> Read
   ReadAhead { count, helper: region.helper }
 }
 
+pub fn Model.cancel_read_ahead(edit self, id: RegionId) -> Int {
+  _ = @region(id)
+  withdrawn = @asked.filter(asked => asked.region == id and asked.is_reading_ahead)
+  @asked.retain(asked => not withdrawn.has(asked))
+  withdrawn.size
+}
+
 pub fn Model.receive(edit self, helper: ThreadId) -> Asked? {
   @check_running(helper)
   inbox = @asked.filter(asked => asked.helper == helper and not asked.is_received)

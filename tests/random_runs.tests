@@ -50,6 +50,7 @@ table Move       | weight: Int {
   refuse         | 3
   evict          | 8
   read_ahead     | 5
+  cancel         | 2
 }
 
 data Message { request: Request, number: Int, helper: ThreadId }
@@ -140,6 +141,11 @@ fn Run.make(edit self, move: Move) {
     :refuse => @answer(thread, is_refusal: true)
     :evict => expect @kernel.evict(space, page) == @model.evict(space, page)
     :read_ahead => @read_ahead(page)
+    :cancel => if @pick_region() is some(region) {
+      withdrawn = shown(() => @kernel.cancel_read_ahead(region))
+      expect withdrawn == shown(() => @model.cancel_read_ahead(region))
+      if withdrawn == "2" { @seen.add("two canceled") }
+    }
   }
 }
 
@@ -315,7 +321,7 @@ fn Run.step(edit self, move: Move) {
 // Returns which of the rarer situations came up.
 fn run(seed: u64, scale: Scale, steps: Int) -> Set<Text> {
   moves = Move.all
-    .filter(move => scale.max_tile_size > 1 or move is not :read_ahead)
+    .filter(move => scale.max_tile_size > 1 or move is not :read_ahead | :cancel)
     .flat_map(move => List.filled(move.weight, move))
   var world = Run { rng: random.new(seed), scale, kernel: Dispatcher.new() }
   for _ in 0..6 { world.add_thread() }
@@ -353,6 +359,7 @@ test "so does a long run with tiles and reading ahead" {
     "wrong frame count",
     "several read ahead",
     "reading ahead joined",
+    "two canceled",
   ] {
     expect seen.has(wanted)
   }

@@ -1,4 +1,4 @@
-import pagefault { Extent, ReadAhead }
+import pagefault { Extent, FaultError, ReadAhead, Wait }
 import ./tiled_scene { TiledScene }
 
 test "reading ahead asks once for each tile that has a missing page, and is received last" {
@@ -43,6 +43,49 @@ test "reading ahead goes oldest first, and one that's joined queues as a new req
   }
 }
 
+test "a parked helper can be asked ahead, and a fault that fails with a circle joins nothing" {
+  var s = TiledScene.new()
+  anns = s.kernel.add_region(Extent { space: 2, start: 0, end: 8 }, s.ann, tile_size: 4)
+  _ = s.fault(s.ann, 106)
+  expect s.kernel.read_ahead(anns, 0, 8) == ReadAhead { count: 2, helper: s.ann }
+
+  var circle = List<Wait>()
+  _ = s.fault(s.decoder, 3) catch FaultError.circle(waits) { circle = waits }
+  expect circle == [
+    Wait { thread: s.decoder, region: anns, page: 3, helper: s.ann },
+    Wait { thread: s.ann, region: s.scan, page: 106, helper: s.decoder },
+  ]
+
+  expect s.kernel.cancel_read_ahead(anns) == 2
+}
+
+test "canceling leaves the requests that have been received or joined" {
+  var s = TiledScene.new()
+  _ = s.kernel.read_ahead(s.scan, 100, 110)
+  request = s.receive(100, 4)
+  expect s.fault(s.ann, 105) == :joined(s.decoder)
+  expect s.kernel.urgency(s.decoder) == 5
+  expect s.kernel.cancel_read_ahead(s.scan) == 1
+  expect s.kernel.request_count() == 2
+
+  // The one that Ann joined is now like any other, so it goes when she does.
+  s.kernel.interrupt(s.ann, edit s.events)
+  expect s.kernel.request_count() == 1 and s.kernel.urgency(s.decoder) == 1
+  expect s.kernel.receive(s.decoder) is none
+  expect s.supply(request, [40, 41, 42, 43]) == :accepted([])
+}
+
+test "canceling leaves the helper's other regions alone" {
+  var s = TiledScene.new()
+  other = s.kernel.add_region(Extent { space: 3, start: 100, end: 110 }, s.decoder)
+  _ = s.kernel.read_ahead(s.scan, 100, 110)
+  _ = s.kernel.read_ahead(other, 100, 110)
+  expect s.kernel.cancel_read_ahead(s.scan) == 3
+  expect s.kernel.cancel_read_ahead(s.scan) == 0
+  expect s.kernel.request_count() == 10
+  _ = s.receive(100, 1)
+}
+
 test "reading ahead ends with its region" {
   var s = TiledScene.new()
   _ = s.kernel.read_ahead(s.scan, 100, 110)
@@ -56,6 +99,7 @@ test "reading ahead ends with its region" {
   expect s.supply(request, [40, 41, 42, 43]) == :outdated
   expect s.kernel.request_count() == 0 and s.events == []
   expect s.kernel.read_ahead(s.scan, 100, each(100, 110)) fails :unknown_region
+  expect s.kernel.cancel_read_ahead(s.scan) fails :unknown_region
 }
 
 test "one call reads at most 65,536 tiles ahead" {
