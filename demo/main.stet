@@ -40,9 +40,14 @@ fn Machine.touch(edit self, thread: ThreadId, page: Size) {
   @handle_events()
 }
 
+fn pages_of(request: Request) -> Text {
+  last = request.page + request.page_count - 1
+  if last == request.page { "page {last}" } else { "pages {request.page} to {last}" }
+}
+
 fn Machine.receive(edit self, helper: ThreadId) -> Request {
   request = @kernel.receive(helper) else panic("the story has just asked this helper")
-  Console.print("{@names[helper]} starts on page {request.page}")
+  Console.print("{@names[helper]} starts on {pages_of(request)}")
   request
 }
 
@@ -51,6 +56,20 @@ fn Machine.supply(edit self, helper: ThreadId, request: Request) {
   match @kernel.supply(helper, request, @next_frame, edit @events) {
     :accepted => @next_frame += 1
     :outdated => Console.print("  too late, so frame {@next_frame} stays free")
+  }
+
+  @handle_events()
+}
+
+fn Machine.supply_tile(edit self, helper: ThreadId, request: Request) {
+  Console.print("{@names[helper]} supplies {pages_of(request)}")
+  frames = List.filled_by(request.page_count, i => @next_frame + u64(i))
+  match @kernel.supply_tile(helper, request, frames, edit @events) {
+    :accepted(spare) => {
+      @next_frame += u64(frames.size)
+      for frame in spare { Console.print("  frame {frame} is spare, and can be freed") }
+    }
+    :outdated => Console.print("  too late, so its frames stay free")
   }
 
   @handle_events()
@@ -115,4 +134,35 @@ fn main() {
   machine.supply(decoder, late)
   fresh = machine.receive(decoder)
   machine.supply(decoder, fresh)
+
+  show_tiles(edit machine, screen, thumbnails, decoder)
+}
+
+fn show_tiles(edit machine: Machine, screen: ThreadId, thumbnails: ThreadId, decoder: ThreadId) {
+  extent = Extent { space: viewer_space, start: 5_000_000, end: 6_000_000 }
+  atlas = machine.kernel.add_region(extent, decoder, tile_size: 4)
+
+  Console.print("\n== An atlas is decoded in tiles of four pages")
+  machine.touch(thumbnails, 5_000_002)
+  machine.touch(screen, 5_000_000)
+  tile = machine.receive(decoder)
+  machine.supply_tile(decoder, tile)
+  machine.touch(screen, 5_000_003)
+
+  Console.print("\n== One page of that tile is evicted, and then wanted again")
+  _ = machine.kernel.evict(viewer_space, 5_000_001)
+  machine.touch(screen, 5_000_001)
+  again = machine.receive(decoder)
+  machine.supply_tile(decoder, again)
+
+  Console.print("\n== The viewer reads ahead, and then jumps elsewhere")
+  ahead = machine.kernel.read_ahead(atlas, 5_000_000, 5_000_020)
+  Console.print("{machine.names[ahead.helper]} is asked for {ahead.count} more tiles")
+  next = machine.receive(decoder)
+  machine.supply_tile(decoder, next)
+  machine.touch(screen, 5_000_004)
+  machine.touch(screen, 5_900_001)
+  elsewhere = machine.receive(decoder)
+  Console.print("the viewer cancels {machine.kernel.cancel_read_ahead(atlas)} tiles")
+  machine.supply_tile(decoder, elsewhere)
 }

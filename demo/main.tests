@@ -54,5 +54,47 @@ test "the demo tells its story" {
     decoder supplies page 70001
       screen wakes with frame 2
       decoder now has urgency 1
+
+    == An atlas is decoded in tiles of four pages
+    thumbnails touches page 5000002
+      parked, and decoder is asked for it
+      decoder now has urgency 3
+    screen touches page 5000000
+      parked, and decoder has been asked already
+      decoder now has urgency 9
+    decoder starts on pages 5000000 to 5000003
+    decoder supplies pages 5000000 to 5000003
+      screen wakes with frame 3
+      thumbnails wakes with frame 5
+      decoder now has urgency 1
+    screen touches page 5000003
+      it's in frame 6
+
+    == One page of that tile is evicted, and then wanted again
+    screen touches page 5000001
+      parked, and decoder is asked for it
+      decoder now has urgency 9
+    decoder starts on pages 5000000 to 5000003
+    decoder supplies pages 5000000 to 5000003
+      frame 7 is spare, and can be freed
+      frame 9 is spare, and can be freed
+      frame 10 is spare, and can be freed
+      screen wakes with frame 8
+      decoder now has urgency 1
+
+    == The viewer reads ahead, and then jumps elsewhere
+    decoder is asked for 4 more tiles
+    decoder starts on pages 5000004 to 5000007
+    decoder supplies pages 5000004 to 5000007
+    screen touches page 5000004
+      it's in frame 11
+    screen touches page 5900001
+      parked, and decoder is asked for it
+      decoder now has urgency 9
+    decoder starts on pages 5900000 to 5900003
+    the viewer cancels 3 tiles
+    decoder supplies pages 5900000 to 5900003
+      screen wakes with frame 16
+      decoder now has urgency 1
     """
 }
