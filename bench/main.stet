@@ -1,6 +1,8 @@
 // Times the dispatcher at full size. Each load also checks that it got the right answers.
 
-import pagefault { Dispatcher, Event, Extent, FaultError, Misuse, ThreadId }
+import pagefault {
+  Dispatcher, Event, Extent, FaultError, Misuse, ThreadId, TileSize, max_tiles_ahead,
+}
 import random
 
 // A scan of 16 GB, in pages of 4 KB.
@@ -73,6 +75,67 @@ fn scroll() {
   })
 }
 
+// Answers all of a helper's requests, and counts the frames that are spare.
+fn supply_tiles(edit kernel: Dispatcher, helper: ThreadId, edit events: List<Event>) -> Int {
+  var spare_count = 0
+  while kernel.receive(helper) is some(request) {
+    frames = List.filled_by(request.page_count, i => u64(request.page + i))
+    :accepted(spare) =
+      kernel.supply_tile(helper, request, frames, edit events) else panic("the answer is in time")
+    spare_count += spare.size
+    events.clear()
+  }
+
+  spare_count
+}
+
+// One reader pages in a scan of tiles, by faults or by reading ahead. Then each tile loses a page,
+// and is asked for again.
+fn page_in_tiles(tile_size: TileSize, reads_ahead: Bool) {
+  var kernel = Dispatcher.new(), events = List<Event>()
+  reader = kernel.add_thread(0, 9)
+  helper = kernel.add_thread(1, 0)
+  scan = kernel.add_region(Extent { space: 0, start: 0, end: scan_pages }, helper, tile_size)
+  tile_count = scan_pages / tile_size
+  how = if reads_ahead { "read ahead" } else { "faulted" }
+
+  for (state, expected_spare) in [("new", 0), ("nearly full", scan_pages - tile_count)] {
+    what = "pages {how}, supplied and touched, in {state} tiles of {tile_size.with_commas()}"
+    timed(what, scan_pages, () => {
+      if reads_ahead {
+        check(kernel.read_ahead(scan, 0, scan_pages).count == tile_count)
+      }
+
+      var spare = supply_tiles(edit kernel, helper, edit events), parks = 0
+      for page in 0..scan_pages {
+        if kernel.fault(reader, page, edit events) != :present(u64(page)) {
+          parks += 1
+          spare += supply_tiles(edit kernel, helper, edit events)
+        }
+      }
+
+      check(spare == expected_spare and parks == if reads_ahead { 0 } else { tile_count })
+    })
+
+    for page in tile_size - 1..scan_pages by tile_size { check(kernel.evict(0, page) == u64(page)) }
+  }
+}
+
+// A viewer keeps reading as far ahead as one call can, and then jumping elsewhere.
+fn jump_about() {
+  var kernel = Dispatcher.new()
+  helper = kernel.add_thread(1, 0)
+  scan = kernel.add_region(Extent { space: 0, start: 0, end: 1 << 56 }, helper, tile_size: 4096)
+  span = max_tiles_ahead * 4096
+  jumps = 64
+  timed("tiles read ahead and canceled", jumps * max_tiles_ahead, () => {
+    for start in 0..jumps * span by span {
+      check(kernel.read_ahead(scan, start, start + span).count == max_tiles_ahead)
+      check(kernel.cancel_read_ahead(scan) == max_tiles_ahead)
+    }
+  })
+}
+
 // A crowd of threads with random urgencies all wait on one page, and then each on its own.
 fn crowd(urgency_count: Int) {
   var kernel = Dispatcher.new(), events = List<Event>(), rng = random.new(2)
@@ -129,6 +192,12 @@ pub fn run_loads() fails FaultError | Misuse {
   page_in(1)
   page_in(1 << 16)
   scroll()
+  for reads_ahead in [false, true] {
+    page_in_tiles(64, reads_ahead)
+    page_in_tiles(4096, reads_ahead)
+  }
+
+  jump_about()
   crowd(4)
   crowd(256)
   long_chain()
