@@ -53,7 +53,7 @@ type Stage =
 // Why the waits on a request end. A tile that's supplied comes with its first page and its frames.
 type Ending = supplied(Page, [Frame]) | failed(Reason) | replaced
 
-fn Ending.event_for(self, thread: ThreadId, touched: Page) -> Event {
+inline fn Ending.event_for(self, thread: ThreadId, touched: Page) -> Event {
   proved require @covers(touched)
 
   match self {
@@ -364,7 +364,7 @@ fn Books.remove_thread(edit self, thread: Slot) {
 }
 
 // Sets a tile's entry in the wait queue, or removes it.
-fn Books.set_request(edit self, region: Slot, tile: Page, request: Slot?) {
+inline fn Books.set_request(edit self, region: Slot, tile: Page, request: Slot?) {
   proved require @queues_agree() and @regions.get(region) is not none
   proved require request is none or @request_in(region, tile) is none
   claim never panics
@@ -398,7 +398,7 @@ fn Books.open_request(edit self, region: Slot, tile: Page, stage: Stage, urgency
 }
 
 // Moves a request to another of its helper's queues, as a newcomer at this urgency.
-fn Books.move_request(edit self, slot: Slot, stage: Stage, urgency: Urgency) {
+inline fn Books.move_request(edit self, slot: Slot, stage: Stage, urgency: Urgency) {
   spec was = (old self).tray_of(slot) else never
   spec tray = Tray { helper: was.helper, stage }
 
