@@ -421,8 +421,17 @@ inline fn Books.move_request(edit self, slot: Slot, stage: Stage, urgency: Urgen
   @request_links.push(edit helper.queue_at(stage), proof_only(tray), slot, urgency)
   request.stage = stage
   prove @queues_agree() and @keeps_waits(old self)
+  prove every thread: Slot {
+    thread == was.helper or @lent_to(thread) == (old self).lent_to(thread)
+  }
+
+  prove @urgencies_agree(was.helper, slot)
+  prove if was.stage == :ahead { (old @request_links).urgency_of(slot) == 0 }
   prove if stage == :in_progress and urgency == (old @request_links).urgency_of(slot) {
-    every thread: Slot { @lent_to(thread) == (old self).lent_to(thread) }
+    @lent_to(was.helper) == (old self).lent_to(was.helper)
+  } by {
+    lends_no_less(old self, self, was.helper)
+    lends_no_less(self, old self, was.helper)
   }
 }
 
@@ -706,7 +715,6 @@ fn Books.remove_request(edit self, request: Slot) -> Outstanding {
 }
 
 // Parks a running thread on the request for a missing page's tile, which it opens if need be.
-// One that was only reading ahead goes into the inbox, just as a new one would.
 fn Books.wait_for(
   edit self,
   thread: Slot,
@@ -748,22 +756,76 @@ fn Books.wait_for(
   claim @keeps_frames(old self)
   claim @reports(old self, none, old events, events)
 
-  @ranks = proof_only(@ranks_with_wait(thread, helper))
-  prove @ranks_fall() and @rank(helper) < @rank(thread)
-  @threads.at(thread).last_region = region
-  @threads.at(thread).touched = page
-  urgency = @threads.at(thread).urgency
-  slot = joined else @open_request(region, tile, :inbox, urgency)
-  if @requests.at(slot).stage is :ahead { @move_request(slot, :inbox, urgency) }
+  @note_fault(thread, region, page)
+  slot = @prepare_request(region, tile, joined, @threads.at(thread).urgency)
   prove @tray_of(slot)?.helper == helper
   prove @keeps_waits(old self)
+  spec prepared = self
   @park(thread, slot, edit events)
   prove every each: Slot {
     @waits_on(each) == if each == thread { some(helper) } else { (old self).waits_on(each) }
   }
 
   prove @pages_agree()
-  prove @waits_agree()
+  prove @page_of(slot) == (region, tile)
+  prove @wait_agrees(thread)
+  prove every other: Slot {
+    if other != thread { @wait_agrees(other) }
+  } by {
+    prove prepared.wait_agrees(other)
+  }
+}
+
+// Records the page that a running thread is about to wait for.
+inline fn Books.note_fault(edit self, thread: Slot, region: Slot, page: Page) {
+  spec helper = (old self).helper_of(region) else never
+
+  proved require @is_sound() and @threads.get(thread) is not none and @parked_on(thread) is none
+  proved require @regions.get(region) is not none and @end_of_chain(helper) != thread
+  claim never panics
+  claim @is_sound() and @rank(helper) < @rank(thread)
+  claim @has_same_threads(old self) and @keeps_waits(old self) and @keeps_urgencies(old self)
+  claim identical(@requests, old @requests) and @keeps_regions(old self)
+  claim every each: Slot {
+    @touched(each) == if each == thread { page } else { (old self).touched(each) }
+  }
+
+  @ranks = proof_only(@ranks_with_wait(thread, helper))
+  prove @ranks_fall() and @rank(helper) < @rank(thread)
+  edit faulted = @threads.at(thread)
+  faulted.last_region = region
+  faulted.touched = page
+  prove @keeps_waits(old self)
+}
+
+// Gets a tile's request ready for a waiter of this urgency. One that was only reading ahead goes
+// into the inbox, just as a new one does.
+inline fn Books.prepare_request(
+  edit self,
+  region: Slot,
+  tile: Page,
+  joined: Slot?,
+  urgency: Urgency,
+) -> Slot {
+  proved require @is_sound() and @request_in(region, tile) == joined and @can_ask_for(region, tile)
+  claim never panics except [pool.is_full]
+  claim terminates
+  claim @queues_agree() and @pages_agree() and @waits_agree()
+  claim @keeps_threads(old self) and @keeps_waits(old self) and @keeps_urgencies(old self)
+  claim @keeps_other_requests(old self, result) and @keeps_other_entries(old self, region, tile)
+  claim @request_in(region, tile) == result and @urgencies_agree(@helper_of(region), result)
+  claim if joined is none {
+    @is_new_request(old self, result, :inbox)
+  } else {
+    joined == result
+      and @only_moved_request(old self, result)
+      and @stage_of(result) != :ahead
+      and (@stage_of(result) == :in_progress) == ((old self).stage_of(result) == :in_progress)
+  }
+
+  slot = joined else return @open_request(region, tile, :inbox, urgency)
+  if @requests.at(slot).stage is :ahead { @move_request(slot, :inbox, urgency) }
+  slot
 }
 
 fn Books.park(edit self, thread: Slot, request: Slot, edit events: List<Event>) {
@@ -906,8 +968,10 @@ fn Books.update_urgencies(edit self, first: Slot, edit events: List<Event>) {
     events.push(:urgency_changed(@threads.id_at(slot), urgency))
 
     request = parked_on else return
+    prove (old self).waits_on(slot) == @tray_of(request)?.helper
     @waiter_links.change_urgency(edit @requests.at(request).waiters, slot, urgency)
     @requeue(request)
+    prove @rank(@requests.at(request).helper) < @rank(slot)
     slot = @requests.at(request).helper
   }
 }
