@@ -1,5 +1,5 @@
 # pagefault
-A kernel's fault dispatcher, as a Stet package. It turns a thread's missing page into a message to a helper, parks the thread in a hashed wait queue, and wakes it when the helper answers. Faults on one page share a request, a helper borrows the urgency of those who wait on it, and a helper can fault in its turn.
+A kernel's fault dispatcher, as a Stet package. It turns a thread's missing page into a message to a helper, parks the thread in a hashed wait queue, and wakes it when the helper answers. Faults on one tile of pages share a request, a helper borrows the urgency of those who wait on it, and a helper can fault in its turn. You can also ask for pages before anyone needs them.
 
 The package only keeps the books. You run the threads, own the memory and make one call at a time. It uses no ports.
 
@@ -38,7 +38,50 @@ urgency_changed(#1, 9)
 woke(#0, 42)
 urgency_changed(#1, 1)
 ```
-[demo/main.stet](demo/main.stet) goes on to a nested fault, a circle and a late answer. Build it with `stet build demo/main.stet -o tmp/demo`, and run `tmp/demo`.
+[demo/main.stet](demo/main.stet) goes on to a nested fault, a circle, a late answer, tiles and reading ahead. Build it with `stet build demo/main.stet -o tmp/demo`, and run `tmp/demo`.
+
+## Tiles and reading ahead
+```stet
+import kernel/pagefault { Dispatcher, Event, Extent }
+
+fn main() {
+  var kernel = Dispatcher.new(), events = List<Event>()
+  decoder = kernel.add_thread(space: 2, urgency: 1)
+  scan = kernel.add_region(Extent { space: 1, start: 0, end: 1 << 22 }, decoder, tile_size: 64)
+
+  ahead = kernel.read_ahead(scan, start: 0, end: 8192)
+  if ahead.count > 0 { Console.print("tell {ahead.helper} that it has {ahead.count} messages") }
+
+  if kernel.receive(decoder) is some(request) {
+    // Decode `request.page_count` pages, from `request.offset` on, into free frames.
+    frames = List.filled_by(request.page_count, i => u64(500 + i))
+    unused = match kernel.supply_tile(decoder, request, frames, edit events) {
+      :accepted(spare) => spare
+      :outdated => frames
+    }
+
+    for frame in unused { Console.print("free frame {frame}") }
+  }
+
+  for event in events { Console.print("{event}") }
+  events.clear()
+
+  Console.print("the viewer jumps elsewhere, and cancels {kernel.cancel_read_ahead(scan)} tiles")
+}
+```
+```text
+tell #0 that it has 128 messages
+the viewer jumps elsewhere, and cancels 127 tiles
+```
+**Tiles.** A region's tiles have from 1 to 4,096 pages, or one if you give no size. They're counted from the region's start, and the last may be short. A replacement keeps the size. The size is a `TileSize`, so check one that comes from outside with `TileSize.of(n)`.
+- A fault on a missing page asks for its whole tile, or joins the request that the tile has. Each waiter wakes with the frame of its own page, and chains and circles name that page.
+- `supply_tile` takes one frame for each page, in order. Any other number is a misuse, and so is `supply` for a tile of several pages.
+- Eviction is by page, so a tile can be partly present. An answer fills the pages that are missing when it comes, and the others keep their frames. The frames that it didn't use come back in `:accepted(spare)`, in page order. Free them. Unlike `:released` frames, they have nothing to unmap.
+
+**Reading ahead.** `read_ahead(region, start, end)` asks for each tile that the range touches, if it has a missing page and no request. As in an `Extent`, the range leaves out `end`. Pages outside the region are ignored, and it's a misuse to touch more than 65,536 of its tiles in one call. The helper may be running or parked.
+- These requests lend no urgency. A helper receives them after every request that has a waiter, oldest first, and within one call lowest page first.
+- Once a fault joins one that hasn't been received, it's an ordinary request, as if that fault had just made it.
+- `cancel_read_ahead(region)` withdraws those that have been neither received nor joined.
 
 ## Calls
 A page is a number, which is an address divided by your page size, and a region can end at page 2^56 at most. An urgency is from 0 to 255, and higher is more urgent.
@@ -46,10 +89,11 @@ A page is a number, which is an address divided by your page size, and a region 
 | Call | What it does |
 |-|-|
 | `add_thread`, `remove_thread` | Any thread can be a helper. Removing one also removes the regions that it serves. |
-| `add_region`, `remove_region`, `replace_region` | A region is a range of pages in one address space, with one helper. |
+| `add_region`, `remove_region`, `replace_region` | A region is a range of pages in one address space, with one helper and one tile size. |
 | `fault` | Returns `:present`, `:asked` or `:joined`, or fails with `:unmapped` or `:circle(waits)`. |
-| `receive` | Gives a helper its most urgent new request. |
-| `supply`, `refuse` | Answer a request, and return `:accepted` or `:outdated`. Unless it's accepted, the frame is still yours to free. Once it is, don't send that frame again: the repeat is outdated, though the frame is in use. |
+| `read_ahead`, `cancel_read_ahead` | Make requests that nobody waits on yet, and withdraw them. Both say how many. |
+| `receive` | Gives a helper its most urgent new request, which names a tile by its first `page`, `offset` and `page_count`. |
+| `supply`, `supply_tile`, `refuse` | Answer a request, and return `:accepted` or `:outdated`. Unless it's accepted, the frames are still yours to free. Once it is, don't send them again: the repeat is outdated, though they're in use. |
 | `interrupt` | Ends a thread's wait early, as for a signal or a time limit. |
 | `evict` | Makes a page missing again, and returns its frame. |
 | `set_urgency`, `urgency` | Change a thread's own urgency, and read the one to schedule it at. |
@@ -71,7 +115,7 @@ Calls append events to the list that you pass. Act on them after each call, and 
 ## Speed
 Memory follows the pages in use, and not a region's size. Tables grow on the heap as they're needed, and a region's shrinks again as its pages go. Those of threads, regions and requests keep room for the most that there have been at once.
 
-These times are from [bench/main.stet](bench/main.stet), on one core of a virtual machine. They are the best of four runs, and a single run can take up to twice as long.
+These times are from [bench/main.stet](bench/main.stet), on one core of a virtual machine. They are the best of several runs, and a single run can take up to twice as long.
 
 | Load | Time for each |
 |-|-|
@@ -79,21 +123,26 @@ These times are from [bench/main.stet](bench/main.stet), on one core of a virtua
 | Touch those pages at random, in one region or spread over 65,536 | 130 or 600 ns |
 | Park and wake a million threads on one page, with 4 or 256 different urgencies | 80 or 850 ns |
 | Lend urgency down a chain of a million helpers, or name them in a circle | 25 or 50 ns |
+| Page in and touch each of 4 million pages in tiles of 64, by faults or by reading ahead | 85 ns |
+| Read 65,536 tiles ahead, and cancel them | 65 ns |
+
+`read_ahead` looks at a tile's pages until it finds a missing one, so its time grows with the pages that are already present. `cancel_read_ahead` looks at each of the region's outstanding requests, including those that it leaves.
 
 A fault by a helper that has requests of its own walks the chain that it would join, to look for a circle. So building one chain of such helpers from its far end takes quadratic time, which is about 3 s for 40,000.
 
 ## What's proved
 These hold after any sequence of calls. The claims are on the calls in [pagefault.stet](pagefault.stet) and in [laws.stet](laws.stet), and [terms.stet](terms.stet) defines their words.
-- **One request for each page.** A page never has two outstanding requests. A fault on a missing page makes a request if the page has none, and otherwise joins the one that it has. `request_count` counts those that are outstanding.
-- **Receiving.** A running helper gets each request in its inbox once, most urgent first, and gets none only if there are none. The request names the right region, page and offset, and some thread is waiting on it.
+- **One request for each tile.** A tile never has two outstanding requests. A fault on a missing page makes a request if its tile has none, and otherwise joins the one that it has. `request_count` counts those that are outstanding.
+- **Receiving.** A running helper gets each request in its inbox once, most urgent first, and gets none only if there are none. The request names the right region, first page, offset and number of pages. Some thread is waiting on it, unless it's reading ahead, and then the helper has had every request that a thread waits on.
+- **Reading ahead.** `read_ahead` succeeds exactly when its region exists and the range touches at most 65,536 of its tiles. It makes a request for just those that have a missing page and no request, and gives their number and their helper. Such a request stays as it is until it's joined, received or canceled, or its region is gone. `cancel_read_ahead` withdraws and counts just those of its region that are left. Neither call parks a thread or changes an urgency.
 - **Late answers.** Once a region has been removed or replaced, or its helper has been removed, every answer for it is outdated. So is a second answer to a request. An outdated answer installs no page, reports no event and changes nothing.
-- **Timely answers.** A request that has been received stays outstanding until it's answered or its region is gone. Until then, an answer is accepted exactly when it comes from the request's helper, while that helper is running. Any other fails, and is never called outdated.
+- **Timely answers.** A request that has been received stays outstanding until it's answered or its region is gone. Until then, an answer is accepted exactly when it comes from the request's helper, while that helper is running, and is a refusal or has one frame for each page. Any other fails, and is never called outdated.
 - **Circles.** Helpers never wait on each other in a circle. A fault fails with `:circle` exactly when it would complete one, and the waits that it names are that circle. `chain` lists the real waits, as far as a running thread.
-- **Waking.** A parked thread always waits on an outstanding request. Its wait only ends by an answer to that request, an interrupt, the loss of its region or its own removal. In all but the last case it gets exactly one event, with the right frame or reason. One request's waiters are told most urgent first.
+- **Waking.** A parked thread always waits on an outstanding request. Its wait only ends by an answer to that request, an interrupt, the loss of its region or its own removal. In all but the last case it gets exactly one event, with its own page's frame or the right reason. One request's waiters are told most urgent first.
 - **Urgency.** A helper is at least as urgent as every thread that waits on it, directly or through others. A thread has its own urgency, or else that of a more urgent thread that's waiting on it now. Each change is reported once.
-- **Frames.** An accepted `supply` puts its frame in the page that was asked for, which had none. `fault` and `frame_at` give that frame until `evict` returns it, or its region goes and one `:released` event reports it. Nothing else changes a page's frame.
+- **Frames.** An accepted answer puts each frame in its own page if that's missing, and otherwise returns it as spare, once and in page order. It never changes a present page's frame. The one frame of a `supply` is never spare. `fault` and `frame_at` give a page's frame until `evict` returns it, or its region goes and one `:released` event reports it. Nothing else changes a page's frame.
 - **Events.** A call keeps the events that are already in the list, and adds none but those above.
-- **Regions and ids.** `add_region` succeeds exactly when its helper exists and its extent is neither empty nor overlaps another. `region_at` finds the one region that has a page. An id is never reused.
+- **Regions and ids.** `add_region` succeeds exactly when its helper exists and its extent is neither empty nor overlaps another. A region keeps its tile size, even when it's replaced. `region_at` finds the one region that has a page. An id is never reused.
 - **Failures.** A call that fails leaves the dispatcher and the events as they were, and a `Misuse` says what was really wrong.
 - **Ending.** Every call ends, including each walk down a chain, and no link leads to a record that's gone. No call panics, apart from the cases below.
 
@@ -105,8 +154,8 @@ These hold after any sequence of calls. The claims are on the calls in [pagefaul
 - Nothing proves that a helper ever answers, or how long a call takes.
 
 ## What's only tested
-- The order among threads or requests of equal urgency. The queues are proved to keep equals in order of arrival, but when the dispatcher sends one to the back is only tested.
+- The order among threads or requests of equal urgency, and among requests that read ahead. The queues are proved to keep equals in order of arrival, but when the dispatcher sends one to the back is only tested.
 - That memory follows the pages in use.
 - That `:overlaps` names the lowest of the regions in the way, and the text of each failure.
 
-Examples test those, and the proved rules too. So do random runs of many threads, which are compared with a plain model after every call. They use both small and huge page numbers, frames of all 64 bits, and event lists that haven't been cleared. A script runs the benchmark's loads at full size.
+Examples test those, and the proved rules too. So do random runs of many threads, which are compared with a plain model after every call. They use both small and huge page numbers, tiles of up to three pages, frames of all 64 bits, and event lists that haven't been cleared. A script runs the benchmark's loads at full size.
