@@ -149,13 +149,6 @@ proof fn lends_no_less(before: Books, after: Books, helper: Slot) {
   claim before.lent_to(helper) <= after.lent_to(helper)
 
   prove every request: Slot { after.lent_by(request, helper) <= after.lent_to(helper) }
-  prove if before.request_links.first(Tray { helper, stage: :inbox }) is some(first) {
-    before.lent_by(first, helper) <= after.lent_to(helper)
-  }
-
-  prove if before.request_links.first(Tray { helper, stage: :in_progress }) is some(first) {
-    before.lent_by(first, helper) <= after.lent_to(helper)
-  }
 }
 
 // A request's waiters are just the threads that wait for its pages.

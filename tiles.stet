@@ -15,7 +15,6 @@ pub fn Tiling.first_page(self, page: Page) -> Page {
   claim never panics
   claim @tile_of(page) == result and @tile_of(result) == result
 
-  proof index_splits((page - @start) / @size, 0, @size)
   page - (page - @start) % @size
 }
 
@@ -31,7 +30,6 @@ pub fn Tiling.end_of(self, tile: Page) -> Page {
   claim never panics
   claim result == tile + @page_count(tile) and (result == @end or @tile_of(result) == result)
 
-  proof index_splits((tile - @start) / @size + 1, 0, @size)
   tile + @page_count(tile)
 }
 
