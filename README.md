@@ -73,7 +73,7 @@ fn main() {
 tell #0 that it has 128 messages
 the viewer jumps elsewhere, and cancels 127 tiles
 ```
-**Tiles.** A region's tiles have from 1 to 4,096 pages, or one if you give no size. They're counted from the region's start, and the last may be short. A replacement keeps the size. The size is a `TileSize`, so check one that comes from outside with `TileSize.of(n)`.
+**Tiles.** A region's tiles have from 1 to 4,096 pages, or one if you give no size. They're counted from the region's start, and the last may be short. A replacement keeps the size. The size is a `TileSize`, and any other number panics, so check one that comes from outside with `TileSize.of(n)`.
 - A fault on a missing page asks for its whole tile, or joins the request that the tile has. Each waiter wakes with the frame of its own page, and chains and circles name that page.
 - `supply_tile` takes one frame for each page, in order. Any other number is a misuse, and so is `supply` for a tile of several pages.
 - Eviction is by page, so a tile can be partly present. An answer fills the pages that are missing when it comes, and the others keep their frames. The frames that it didn't use come back in `:accepted(spare)`, in page order. Free them. Unlike `:released` frames, they have nothing to unmap.
@@ -126,7 +126,7 @@ These times are from [bench/main.stet](bench/main.stet), on one core of a virtua
 | Page in and touch each of 4 million pages in tiles of 64, by faults or by reading ahead | 85 ns |
 | Read 65,536 tiles ahead, and cancel them | 65 ns |
 
-`read_ahead` looks at a tile's pages until it finds a missing one, so its time grows with the pages that are already present. `cancel_read_ahead` looks at each of the region's outstanding requests, including those that it leaves.
+`read_ahead` looks at a tile's pages until it finds a missing one, so its time grows with the pages that are already present. That came to 7 s for a range with 134 million of them. `cancel_read_ahead` looks at each of the region's outstanding requests, including those that it leaves.
 
 A fault by a helper that has requests of its own walks the chain that it would join, to look for a circle. So building one chain of such helpers from its far end takes quadratic time, which is about 3 s for 40,000.
 
