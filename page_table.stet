@@ -54,6 +54,10 @@ pub fn PageTable.fill(edit self, first: Page, offered: [Entry]) -> List<Entry> {
   var left_over = List<Entry>()
   for i, entry in offered {
     // Each page is offered one entry, so only one that it had before the call can be in the way.
+    invariant every page: Page {
+      @get(page) == ((old self).get(page) else offered[..i].get(page - first))
+    }
+
     invariant left_over == (old self).surplus(first, offered[..i])
 
     if not @add(first + i, entry) { left_over.push(entry) }
