@@ -341,6 +341,48 @@ fn Books.close_regions_of(edit self, helper: Slot, edit events: List<Event>) {
   }
 }
 
+// Gives a region to another helper, along with its requests, and counts those that moved.
+fn Books.hand_over(edit self, region: Slot, helper: Slot, edit events: List<Event>) -> Size {
+  previous = @regions.at(region).helper
+  for tile in @regions.at(region).requests.pages() { @hand_over_tile(region, tile, helper) }
+  @region_links.remove(edit @threads.at(previous).served_regions, region)
+  @region_links.push(edit @threads.at(helper).served_regions, proof_only(helper), region, 0)
+  @regions.at(region).helper = helper
+
+  // The new helper goes first. Otherwise a thread that holds both of them up would fall and rise
+  // again, which would report two changes and cost it its place in a queue.
+  @update_urgencies(helper, edit events)
+  @update_urgencies(previous, edit events)
+  @regions.at(region).requests.entries.size
+}
+
+// Sends a tile's request to another helper, or drops it if it has been received and nobody waits on
+// it. The caller has to update the region's helper, and both helpers' urgencies.
+fn Books.hand_over_tile(edit self, region: Slot, tile: Page, helper: Slot) {
+  slot = @regions.at(region).requests.get(tile) else panic("the tile has a request")
+  request = @requests.at(slot)
+  if request.stage is :in_progress and request.waiters.first is none {
+    _ = @remove_request(slot)
+    @set_request(region, tile, none)
+  } else {
+    @resend_request(slot, helper)
+  }
+}
+
+// Queues a request for another helper to receive, as if it had just been made. It gets a new id, so
+// any answer to it that's still to come is outdated. Its waiters stay as they are.
+fn Books.resend_request(edit self, slot: Slot, helper: Slot) {
+  @requests.renew(slot)
+  edit request = @requests.at(slot)
+  urgency = @request_links.urgency(slot)
+  stage: Stage = if request.stage is :ahead { :ahead } else { :inbox }
+  spec tray = Tray { helper, stage }
+  @request_links.remove(edit @threads.at(request.helper).queue_at(request.stage), slot)
+  @request_links.push(edit @threads.at(helper).queue_at(stage), proof_only(tray), slot, urgency)
+  request.helper = helper
+  request.stage = stage
+}
+
 // Forgets a running thread that serves no regions.
 fn Books.remove_thread(edit self, thread: Slot) {
   proved require @links_are_sound() and @urgencies_agree(thread, none)

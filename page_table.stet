@@ -15,6 +15,13 @@ pub fn PageTable.new() -> PageTable<Entry> {
 
 pub fn PageTable.get(self, page: Page) -> Entry? { @entries.get(page) }
 
+// The pages that have an entry, lowest first.
+pub fn PageTable.pages(self) -> List<Page> {
+  var pages = @entries.keys()
+  pages.sort_by_int(page => page)
+  pages
+}
+
 // Whether every page from `start` up to `end` has an entry.
 pub fn PageTable.has_all(self, start: Page, end: Page) -> Bool {
   claim never panics

@@ -49,6 +49,13 @@ pub fn Pool.add(edit self, take record: T) -> Id<T> {
   Id { slot, serial }
 }
 
+// Gives a record a new id in the same slot, so that its old one finds nothing.
+pub fn Pool.renew(edit self, slot: Slot) {
+  serial = @next_serial
+  @next_serial = serial.checked_add(1) else is_full()
+  @cells[slot].serial = serial
+}
+
 pub fn is_full() -> never {
   panic("a pool holds at most 2^32 records, and gives out 2^63 ids")
 }

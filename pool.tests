@@ -8,6 +8,19 @@ test "an old id doesn't find the record that took its slot" {
   expect pool.at(second.slot) == "herbal" and pool.id_at(second.slot) == second
 }
 
+test "a record that's renewed keeps its slot, and is only found by its new id" {
+  var pool = Pool<Text>.new()
+  first = pool.add("psalter")
+  pool.renew(first.slot)
+  renewed = pool.id_at(first.slot)
+  expect not pool.has(first) and pool.has(renewed)
+  expect pool.at(first.slot) == "psalter" and pool.size() == 1
+
+  _ = pool.remove(first.slot)
+  _ = pool.add("herbal")
+  expect not pool.has(first) and not pool.has(renewed)
+}
+
 type Step = add(u8) | remove(u8)
 
 test "a pool agrees with a list that only grows" (steps: List<Step>) {
