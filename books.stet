@@ -152,6 +152,14 @@ fn Books.chain_from(self, first: Slot) -> List<Wait> {
   waits
 }
 
+// The circle that handing a region to this helper would complete. There's one if the helper waits
+// on the region, directly or through others.
+fn Books.circle_if_handed_over(self, region: RegionId, helper: Slot) -> List<Wait>? {
+  chain = @chain_from(helper)
+  at = try chain.find_where(wait => wait.region == region)
+  [Wait { ..chain[at], helper: @threads.id_at(helper) }] + chain[..at]
+}
+
 fn Books.wait(self, thread: Slot, region: Slot, page: Page) -> Wait {
   proved require @queues_agree()
     and @threads.get(thread) is not none

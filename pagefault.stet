@@ -167,11 +167,11 @@ pub type Reason = refused | region_removed | helper_removed | interrupted
 // One link in a chain: a thread needs a page, which this helper has to supply.
 pub data Wait { thread: ThreadId, region: RegionId, page: Page, helper: ThreadId }
 
-// A fault that fails at once, and leaves its thread running.
+// A fault that fails at once, and leaves its thread running. A handover can fail with a circle too.
 pub type FaultError =
   | unmapped
   // The first wait is the one that was refused. Each wait's helper is the thread of the next, and
-  // the last one's is the thread that faulted.
+  // the last one's is the thread of the first.
   | circle(List<Wait>)
 
 FaultError is Shown {
@@ -448,15 +448,20 @@ pub fn Dispatcher.replace_region(
 // Gives a region to another helper, running or parked, and returns how many requests that helper
 // has been sent. The region keeps its id and its pages, and its waiters stay parked. Any answer
 // that's still to come will be outdated. Does nothing if that's already the region's helper.
+//
+// It fails with a circle if the new helper waits on the region, directly or through others.
 pub fn Dispatcher.hand_over_region(
   edit self,
   region: RegionId,
   helper: ThreadId,
   edit events: List<Event>,
-) -> Size fails Misuse {
+) -> Size fails FaultError | Misuse {
   if not @books.regions.has(region) { fail Misuse.unknown_region }
   helper_slot = @books.slot_of(helper)
   if @books.regions.at(region.slot).helper == helper_slot { return 0 }
+  if @books.circle_if_handed_over(region, helper_slot) is some(waits) {
+    fail FaultError.circle(waits)
+  }
 
   @books.hand_over(region.slot, helper_slot, edit events)
 }

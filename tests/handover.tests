@@ -1,5 +1,6 @@
 import pagefault {
-  Dispatcher, Event, Extent, Misuse, Outcome, RegionId, Request, ThreadId, TileAnswer, Wait,
+  Dispatcher, Event, Extent, FaultError, Misuse, Outcome, RegionId, Request, ThreadId, TileAnswer,
+  Wait,
 }
 
 // Ann and Bob are readers in space 1, with urgencies 5 and 9. The decoder and its successor are in
@@ -217,4 +218,45 @@ test "a region that's handed over goes with its new helper" {
   s.events.clear()
   s.kernel.remove_thread(s.successor, edit s.events)
   expect s.events == [:failed(s.ann, :helper_removed)] and s.kernel.region_at(1, 100) is none
+}
+
+test "a region can't go to one of its own waiters, until that wait ends" {
+  var s = Scene.new()
+  _ = s.fault(s.ann, 101)
+  request = s.receive(s.decoder, 100)
+  circle: List<Wait> = [Wait { thread: s.ann, region: s.scan, page: 101, helper: s.ann }]
+  expect s.hand_over(s.ann) fails FaultError.circle(circle)
+  expect s.events == [] and s.kernel.is_outstanding(request)
+
+  expect s.supply(s.decoder, request, 40) == :accepted([])
+  expect s.hand_over(s.ann) == 0
+}
+
+test "nor to a helper that waits on it through others, and the circle leaves out the old helper" {
+  var s = Scene.new()
+  bobs = s.serve(s.bob, 2, 0)
+  anns = s.serve(s.ann, 1, 0)
+  _ = s.serve(s.kernel.add_thread(3, 0), 2, 4)
+  for (thread, page) in [(s.successor, 2), (s.bob, 3), (s.ann, 110), (s.decoder, 4)] {
+    _ = s.fault(thread, page)
+  }
+
+  before = s.kernel.chain(s.successor)
+  circle: List<Wait> = [
+    Wait { thread: s.ann, region: s.scan, page: 110, helper: s.successor },
+    Wait { thread: s.successor, region: bobs, page: 2, helper: s.bob },
+    Wait { thread: s.bob, region: anns, page: 3, helper: s.ann },
+  ]
+
+  expect s.hand_over(s.successor) fails FaultError.circle(circle)
+  expect s.events == [] and s.kernel.chain(s.successor) == before
+}
+
+test "after a handover, it's the new helper whose fault on the region is a circle" {
+  var s = Scene.new()
+  own = s.serve(s.decoder, 2, 0)
+  _ = s.kernel.hand_over_region(own, s.successor, edit s.events)
+  circle: List<Wait> = [Wait { thread: s.successor, region: own, page: 0, helper: s.successor }]
+  expect s.fault(s.successor, 0) fails FaultError.circle(circle)
+  expect s.fault(s.decoder, 0) == :asked(s.successor)
 }
