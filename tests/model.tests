@@ -132,6 +132,36 @@ pub fn Model.remove_region(edit self, id: RegionId, event_for: fn(ThreadId) -> E
   @regions.retain(region => region.id != id)
 }
 
+pub fn Model.hand_over(edit self, id: RegionId, helper: ThreadId) -> Int {
+  region = @region(id)
+  _ = @thread(helper)
+  if helper == region.helper { return 0 }
+
+  // It tries the new waits out, and follows each to see whether it comes back to its thread.
+  waits = @waits.map(wait => if wait.region == id { Wait { ..wait, helper } } else { wait })
+  for first in waits.filter(wait => wait.region == id) {
+    var path = List<Wait>(), thread = first.thread
+    while waits.first_where(wait => wait.thread == thread) is some(wait) and not path.has(wait) {
+      path.push(wait)
+      thread = wait.helper
+    }
+
+    if thread == first.thread { fail FaultError.circle(path) }
+  }
+
+  moving = @asked.filter(
+    asked => asked.region == id and (asked.is_reading_ahead or not @waits_for(asked).is_empty())
+  )
+  @asked.retain(asked => asked.region != id)
+  for asked in moving.sorted_by(asked => asked.tile.first) {
+    @ask(Region { ..region, helper }, asked.tile, asked.is_reading_ahead)
+  }
+
+  @waits = waits
+  @regions = @regions.map(each => if each.id == id { Region { ..each, helper } } else { each })
+  moving.size
+}
+
 pub fn Model.fault(edit self, thread: ThreadId, page: Size) -> Outcome {
   @check_running(thread)
   space = @thread(thread).space

@@ -8,7 +8,12 @@ import ./model { Asked, Model }
 const page_count = 12
 
 // The address spaces and pages that a run uses. A region runs from one of these pages to another.
-data Scale { spaces: [u32; 2], pages: [Size; page_count + 1], max_tile_size: Int = 1 }
+data Scale {
+  spaces: [u32; 2],
+  pages: [Size; page_count + 1],
+  max_tile_size: Int = 1,
+  hands_over: Bool = false,
+}
 
 const small = Scale { spaces: [0, 1], pages: [0, 1, 2, 3, 4, 5, 6, 7, 8, 9, 10, 11, 12] }
 
@@ -36,6 +41,9 @@ const huge = Scale {
 const small_tiled = Scale { ..small, max_tile_size: 3 }
 const huge_tiled = Scale { ..huge, max_tile_size: 3 }
 
+const small_handed_over = Scale { ..small_tiled, hands_over: true }
+const huge_handed_over = Scale { ..huge_tiled, hands_over: true }
+
 table Move       | weight: Int {
   add_thread     | 4
   remove_thread  | 1
@@ -51,6 +59,7 @@ table Move       | weight: Int {
   evict          | 8
   read_ahead     | 5
   cancel         | 2
+  hand_over      | 8
 }
 
 data Message { request: Request, number: Int, helper: ThreadId }
@@ -146,6 +155,7 @@ fn Run.make(edit self, move: Move) {
       expect withdrawn == shown(() => @model.cancel_read_ahead(region))
       if withdrawn == "2" { @seen.add("two canceled") }
     }
+    :hand_over => @hand_over(thread)
   }
 }
 
@@ -181,6 +191,29 @@ fn Run.pick_region(edit self) -> RegionId? {
   live = @model.regions.map(region => region.id)
   region: RegionId = try @rng.choice(if @rng.below(10) == 0 { @regions } else { live })
   region
+}
+
+fn Run.hand_over(edit self, helper: ThreadId) {
+  region = @pick_region() else return
+  before = copy @model
+  moved = shown(() => @kernel.hand_over_region(region, helper, edit @events))
+  expect moved == shown(() => @model.hand_over(region, helper))
+
+  if moved.contains("circle") {
+    @seen.add("handover into a circle of {moved.count("needs")}")
+  }
+
+  if moved == "3" { @seen.add("three handed over") }
+  if @model.asked.size < before.asked.size { @seen.add("dropped by a handover") }
+  if @model.waits == before.waits { return }
+
+  previous = before.region(region).helper
+  (from, to) = (@model.chain(previous), @model.chain(helper))
+  if from.any(wait => wait.helper == helper) { @seen.add("handed down a chain") }
+  if to.any(wait => wait.helper == previous) { @seen.add("handed up a chain") }
+  if from.any(a => to.any(b => a.helper == b.helper and a.thread != b.thread)) {
+    @seen.add("handed between chains that meet")
+  }
 }
 
 // The range is short, and may be backward or outside the region, or else it's too long for any
@@ -322,6 +355,7 @@ fn Run.step(edit self, move: Move) {
 fn run(seed: u64, scale: Scale, steps: Int) -> Set<Text> {
   moves = Move.all
     .filter(move => scale.max_tile_size > 1 or move is not :read_ahead | :cancel)
+    .filter(move => scale.hands_over or move is not :hand_over)
     .flat_map(move => List.filled(move.weight, move))
   var world = Run { rng: random.new(seed), scale, kernel: Dispatcher.new() }
   for _ in 0..6 { world.add_thread() }
@@ -331,6 +365,10 @@ fn run(seed: u64, scale: Scale, steps: Int) -> Set<Text> {
 
 test "a short run agrees with the model" (seed: u64) {
   for scale in [small, huge, small_tiled, huge_tiled] { _ = run(seed, scale, 150) }
+}
+
+test "a short run with handovers agrees with the model" (seed: u64) {
+  for scale in [small_handed_over, huge_handed_over] { _ = run(seed, scale, 150) }
 }
 
 test "a long run agrees with the model, and reaches the hard cases" {
@@ -360,6 +398,22 @@ test "so does a long run with tiles and reading ahead" {
     "several read ahead",
     "reading ahead joined",
     "two canceled",
+  ] {
+    expect seen.has(wanted)
+  }
+}
+
+test "so does a long run with handovers" {
+  set_time_limit(120s)
+  seen = run(1, each(small_handed_over, huge_handed_over), 20_000)
+  for wanted in [
+    "three handed over",
+    "dropped by a handover",
+    "handover into a circle of 1",
+    "handover into a circle of 3",
+    "handed down a chain",
+    "handed up a chain",
+    "handed between chains that meet",
   ] {
     expect seen.has(wanted)
   }
