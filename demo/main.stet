@@ -1,7 +1,7 @@
 // A manuscript viewer in miniature. A decoder supplies the pages of a huge scan, and reads them
 // from a compressed file, whose pages a disk driver supplies.
 
-import pagefault { Dispatcher, Event, Extent, FaultError, Request, ThreadId, Wait }
+import pagefault { Dispatcher, Event, Extent, FaultError, RegionId, Request, ThreadId, Wait }
 
 const viewer_space = 1
 const helper_space = 2
@@ -75,6 +75,20 @@ fn Machine.supply_tile(edit self, helper: ThreadId, request: Request) {
   @handle_events()
 }
 
+fn Machine.hand_over(edit self, region: RegionId, helper: ThreadId) {
+  Console.print("the region is handed to {@names[helper]}")
+  moved = @kernel.hand_over_region(region, helper, edit @events) catch FaultError.circle(waits) {
+    Console.print("  that would be a circle: {@describe(waits)}")
+    return
+  }
+
+  if moved > 0 {
+    Console.print("  {@names[helper]} has {moved.with_noun("message", "messages")}")
+  }
+
+  @handle_events()
+}
+
 // A kernel would update its run queue and its page tables here.
 fn Machine.handle_events(edit self) {
   for event in @events {
@@ -136,6 +150,7 @@ fn main() {
   machine.supply(decoder, fresh)
 
   show_tiles(edit machine, screen, thumbnails, decoder)
+  show_handover(edit machine, screen, decoder)
 }
 
 fn show_tiles(edit machine: Machine, screen: ThreadId, thumbnails: ThreadId, decoder: ThreadId) {
@@ -165,4 +180,28 @@ fn show_tiles(edit machine: Machine, screen: ThreadId, thumbnails: ThreadId, dec
   elsewhere = machine.receive(decoder)
   Console.print("the viewer cancels {machine.kernel.cancel_read_ahead(atlas)} tiles")
   machine.supply_tile(decoder, elsewhere)
+}
+
+fn show_handover(edit machine: Machine, screen: ThreadId, decoder: ThreadId) {
+  extent = Extent { space: viewer_space, start: 7_000_000, end: 8_000_000 }
+  psalter = machine.kernel.add_region(extent, decoder, tile_size: 4)
+
+  Console.print("\n== The decoder hangs on the second of a psalter's three tiles")
+  ahead = machine.kernel.read_ahead(psalter, 7_000_000, 7_000_012)
+  Console.print("{machine.names[ahead.helper]} is asked for {ahead.count} tiles")
+  first = machine.receive(decoder)
+  machine.supply_tile(decoder, first)
+  machine.touch(screen, 7_000_005)
+  late = machine.receive(decoder)
+
+  Console.print("\n== Another helper takes over, though not one that's waiting on the psalter")
+  standby = machine.start("standby", helper_space, 1)
+  machine.hand_over(psalter, screen)
+  machine.hand_over(psalter, standby)
+  machine.supply_tile(decoder, late)
+  again = machine.receive(standby)
+  machine.supply_tile(standby, again)
+
+  Console.print("\n== What the first decoder had finished is still there")
+  machine.touch(screen, 7_000_000)
 }

@@ -96,5 +96,32 @@ test "the demo tells its story" {
     decoder supplies pages 5900000 to 5900003
       screen wakes with frame 16
       decoder now has urgency 1
+
+    == The decoder hangs on the second of a psalter's three tiles
+    decoder is asked for 3 tiles
+    decoder starts on pages 7000000 to 7000003
+    decoder supplies pages 7000000 to 7000003
+    screen touches page 7000005
+      parked, and decoder has been asked already
+      decoder now has urgency 9
+    decoder starts on pages 7000004 to 7000007
+
+    == Another helper takes over, though not one that's waiting on the psalter
+    the region is handed to screen
+      that would be a circle: screen waits on screen
+    the region is handed to standby
+      standby has 2 messages
+      standby now has urgency 9
+      decoder now has urgency 1
+    decoder supplies pages 7000004 to 7000007
+      too late, so its frames stay free
+    standby starts on pages 7000004 to 7000007
+    standby supplies pages 7000004 to 7000007
+      screen wakes with frame 24
+      standby now has urgency 1
+
+    == What the first decoder had finished is still there
+    screen touches page 7000000
+      it's in frame 19
     """
 }
