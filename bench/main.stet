@@ -160,6 +160,29 @@ fn crowd(urgency_count: Int) {
   check(events.count(event => event is :failed(_, _)) == crowd_size)
 }
 
+// A crowd of threads wait on scattered pages of a region, which two helpers pass back and forth.
+fn swap_helpers(urgency_count: Int) {
+  var kernel = Dispatcher.new(), events = List<Event>(), rng = random.new(3)
+  first = kernel.add_thread(1, 0)
+  second = kernel.add_thread(1, 0)
+  scan = kernel.add_region(Extent { space: 0, start: 0, end: crowd_size }, first)
+  var pages = List.filled_by(crowd_size, page => page)
+  rng.shuffle(edit pages)
+  for page in pages {
+    _ = kernel.fault(kernel.add_thread(0, u8(rng.below(urgency_count))), page, edit events)
+  }
+
+  late = kernel.receive(first) else panic("the helper has been asked")
+  events.clear()
+  timed("requests of {urgency_count} urgencies handed over", 2 * crowd_size, () => {
+    for helper in [second, first] {
+      check(kernel.hand_over_region(scan, helper, edit events) == crowd_size)
+    }
+  })
+
+  check(events.size == 4 and kernel.supply(first, late, 0, edit events) == :outdated)
+}
+
 // Helper i supplies page i, and waits for page i - 1.
 fn long_chain() {
   var kernel = Dispatcher.new(), events = List<Event>()
@@ -184,6 +207,14 @@ fn long_chain() {
 
     check(named == crowd_size)
   })
+
+  spare = kernel.add_thread(1, 0)
+  scan = kernel.add_region(Extent { space: 2, start: 0, end: 1 }, spare)
+  _ = kernel.fault(kernel.add_thread(2, 10), 0, edit events)
+  timed("helpers lent urgency by a handover to the top of that chain", crowd_size, () => {
+    check(kernel.hand_over_region(scan, helpers[crowd_size - 1], edit events) == 1)
+    check(kernel.urgency(helpers[0]) == 10)
+  })
 }
 
 fn main() { run_loads() }
@@ -200,5 +231,7 @@ pub fn run_loads() fails FaultError | Misuse {
   jump_about()
   crowd(4)
   crowd(256)
+  swap_helpers(4)
+  swap_helpers(256)
   long_chain()
 }
