@@ -155,7 +155,23 @@ fn Books.chain_from(self, first: Slot) -> List<Wait> {
 // The circle that handing a region to this helper would complete. There's one if the helper waits
 // on the region, directly or through others.
 fn Books.circle_if_handed_over(self, region: RegionId, helper: Slot) -> List<Wait>? {
+  proved require @is_sound() and @regions.has(region) and @threads.get(helper) is not none
+  claim never panics
+  claim terminates
+  claim if result is some(waits) {
+    @is_handover_circle(region, @threads.id_at(helper), waits)
+  } else {
+    @chain_avoids(helper, region.slot)
+  }
+
   chain = @chain_from(helper)
+  proof chain_has_every_wait(
+    self,
+    @threads.id_at(helper),
+    chain,
+    @threads.id_at(@end_of_chain(helper)),
+    region,
+  )
   at = try chain.find_where(wait => wait.region == region)
   [Wait { ..chain[at], helper: @threads.id_at(helper) }] + chain[..at]
 }
@@ -351,22 +367,112 @@ fn Books.close_regions_of(edit self, helper: Slot, edit events: List<Event>) {
 
 // Gives a region to another helper, along with its requests, and counts those that moved.
 fn Books.hand_over(edit self, region: Slot, helper: Slot, edit events: List<Event>) -> Size {
+  proved require @is_sound() and @threads.get(helper) is not none
+  proved require @helper_of(region) is some(current) and current != helper
+  proved require @chain_avoids(helper, region)
+  claim never panics except [pool.is_full]
+  claim terminates
+  claim @is_sound() and @only_handed_over(old self, region, helper)
+  claim result == @request_count_in(region)
+  claim @reports(old self, none, old events, events)
+
   previous = @regions.at(region).helper
-  for tile in @regions.at(region).requests.pages() { @hand_over_tile(region, tile, helper) }
-  @region_links.remove(edit @threads.at(previous).served_regions, region)
-  @region_links.push(edit @threads.at(helper).served_regions, proof_only(helper), region, 0)
-  @regions.at(region).helper = helper
+  @move_region(region, helper)
+  proof urgency_is_passed(old self, self, region, previous, helper)
+  spec moved = self
+  @pass_urgency(previous, helper, edit events)
+  proof updates_keep_handover(old self, moved, self, region, helper)
+  @regions.at(region).requests.entries.size
+}
+
+// Updates both helpers' chains after a handover.
+fn Books.pass_urgency(edit self, previous: Slot, helper: Slot, edit events: List<Event>) {
+  proved require @queues_agree() and @ranks_fall() and @queued_by_urgency(none)
+  proved require @threads.get(previous) is not none and @threads.get(helper) is not none
+  proved require @has_passed_urgency(previous, helper)
+  claim never panics
+  claim terminates
+  claim @queues_agree() and @keeps_records(old self) and @urgencies_agree(none, none)
+  claim @reports(old self, none, old events, events)
 
   // The new helper goes first. Otherwise a thread that holds both of them up would fall and rise
   // again, which would report two changes and cost it its place in a queue.
   @update_urgencies(helper, edit events)
+  spec raised = self
   @update_urgencies(previous, edit events)
-  @regions.at(region).requests.entries.size
+
+  // No thread changes twice, since the old helper's chain was already too urgent to be raised.
+  proof chain_is_kept(old self, raised, previous)
+  prove every thread: Slot {
+    raised.urgency_of(thread) == (old self).urgency_of(thread)
+      or raised.urgency_of(thread) == @urgency_of(thread)
+  }
+}
+
+// The same, except that it leaves both helpers' urgencies out of date.
+fn Books.move_region(edit self, region: Slot, helper: Slot) {
+  proved require @is_sound() and @threads.get(helper) is not none
+  proved require @regions.get(region) is not none and @chain_avoids(helper, region)
+  claim never panics except [pool.is_full]
+  claim terminates
+  claim @links_are_sound() and @only_handed_over(old self, region, helper)
+  claim @queued_by_urgency(none) and @keeps_urgencies(old self)
+  claim identical(@waiter_links, old @waiter_links)
+
+  spec before = self
+  pages = @regions.at(region).requests.pages()
+  for done, tile in pages {
+    invariant @queues_agree() and @queued_by_urgency(none)
+    invariant @keeps_threads(old self) and @keeps_waiters(old self) and @keeps_urgencies(old self)
+    invariant identical(@waiter_links, old @waiter_links)
+    invariant @has_same_regions(old self) and @keeps_page_tables(old self)
+    invariant @keeps_live_entries(old self)
+    invariant @requests.next_serial >= old @requests.next_serial
+    invariant @requests.size() - @request_count_in(region)
+      == (old @requests).size() - (old self).request_count_in(region)
+    invariant every request: Slot {
+      if (old @requests).get(request) is some(was)
+          and was.region == region
+          and pages[..done].has(was.page) {
+        @has_handed_over(old self, request, helper)
+      } else {
+        @keeps_request(old self, request)
+      }
+    }
+
+    prove not pages[..done].has(tile)
+    prove (old self).request_in(region, tile) is some(slot) and @keeps_request(old self, slot)
+    @hand_over_tile(region, tile, helper)
+  }
+
+  edit handed = @regions.at(region)
+  @region_links.remove(edit @threads.at(handed.helper).served_regions, region)
+  @region_links.push(edit @threads.at(helper).served_regions, proof_only(helper), region, 0)
+  handed.helper = helper
+  @ranks = proof_only(before.ranks_above_chain(helper))
+  prove @only_handed_over(old self, region, helper)
+  proof handover_keeps_links(old self, self, region, helper)
 }
 
 // Sends a tile's request to another helper, or drops it if it has been received and nobody waits on
 // it. The caller has to update the region's helper, and both helpers' urgencies.
 fn Books.hand_over_tile(edit self, region: Slot, tile: Page, helper: Slot) {
+  spec asked = (old self).request_in(region, tile) else never
+
+  proved require @queues_agree() and @queued_by_urgency(none) and @threads.get(helper) is not none
+  proved require @request_in(region, tile) is some(entry) and @requests.get(entry) is not none
+  claim never panics except [pool.is_full]
+  claim terminates
+  claim @queues_agree() and @queued_by_urgency(none)
+  claim @keeps_threads(old self) and @keeps_waiters(old self) and @keeps_urgencies(old self)
+  claim identical(@waiter_links, old @waiter_links)
+  claim @has_handed_over(old self, asked, helper) and @keeps_other_requests(old self, asked)
+  claim @keeps_other_entries(old self, region, tile)
+  claim @request_in(region, tile) == if @requests.get(asked) is none { none } else { some(asked) }
+  claim @requests.next_serial >= old @requests.next_serial
+  claim @requests.size() - @request_count_in(region)
+    == (old @requests).size() - (old self).request_count_in(region)
+
   slot = @regions.at(region).requests.get(tile) else panic("the tile has a request")
   request = @requests.at(slot)
   if request.stage is :in_progress and request.waiters.first is none {
@@ -380,6 +486,17 @@ fn Books.hand_over_tile(edit self, region: Slot, tile: Page, helper: Slot) {
 // Queues a request for another helper to receive, as if it had just been made. It gets a new id, so
 // any answer to it that's still to come is outdated. Its waiters stay as they are.
 fn Books.resend_request(edit self, slot: Slot, helper: Slot) {
+  proved require @queues_agree() and @queued_by_urgency(none)
+  proved require @requests.get(slot) is not none and @threads.get(helper) is not none
+  claim never panics except [pool.is_full]
+  claim terminates
+  claim @queues_agree() and @queued_by_urgency(none) and @keeps_regions(old self)
+  claim @keeps_threads(old self) and @keeps_waiters(old self) and @keeps_urgencies(old self)
+  claim identical(@waiter_links, old @waiter_links)
+  claim @has_resent(old self, slot, helper) and @keeps_other_requests(old self, slot)
+  claim @requests.next_serial > old @requests.next_serial
+    and @requests.size() == (old @requests).size()
+
   @requests.renew(slot)
   edit request = @requests.at(slot)
   urgency = @request_links.urgency(slot)
@@ -422,6 +539,9 @@ inline fn Books.set_request(edit self, region: Slot, tile: Page, request: Slot?)
     and @request_in(region, tile) == request
   claim @keeps_threads(old self) and @keeps_waits(old self) and @keeps_requests(old self)
   claim @keeps_urgencies(old self) and @keeps_queues(old self)
+  claim if request is none and (old self).request_in(region, tile) is not none {
+    @request_count_in(region) == (old self).request_count_in(region) - 1
+  }
 
   edit requests = @regions.at(region).requests
   if request is some(slot) { _ = requests.add(tile, slot) } else { _ = requests.remove(tile) }
@@ -738,7 +858,7 @@ fn Books.remove_request(edit self, request: Slot) -> Outstanding {
   proved require @queues_agree()
     and @requests.get(request) is not none
     and @first_waiter(request) is none
-  proved require @urgencies_agree(@tray_of(request)?.helper, request)
+  proved require @queued_by_urgency(request)
   claim never panics
   claim @queues_agree()
     and @keeps_threads(old self)
@@ -749,8 +869,12 @@ fn Books.remove_request(edit self, request: Slot) -> Outstanding {
     and @requests.next_serial == old @requests.next_serial
   claim identical((old @requests).get(request), some(result))
   claim @requests.size() == (old @requests).size() - 1
-  claim identical(@region_links, old @region_links)
-  claim @urgencies_agree(result.helper, none) and @keeps_urgencies(old self)
+  claim identical(@region_links, old @region_links) and identical(@waiter_links, old @waiter_links)
+  claim @queued_by_urgency(none) and @keeps_urgencies(old self)
+  claim if (old self).urgencies_agree(result.helper, request) {
+    @urgencies_agree(result.helper, none)
+  }
+
   claim if result.stage == :ahead and (old self).urgencies_agree(none, none) {
     @urgencies_agree(none, none)
   }
@@ -948,6 +1072,7 @@ fn Books.stop_waiting(edit self, thread: Slot, slot: Slot, edit events: List<Eve
     @set_request(closed.region, closed.page, none)
   }
 
+  prove @urgencies_agree(helper, none)
   prove @pages_agree()
   @update_urgencies(helper, edit events)
 }
@@ -955,10 +1080,19 @@ fn Books.stop_waiting(edit self, thread: Slot, slot: Slot, edit events: List<Eve
 // Moves a request to its place in its helper's queue, after a change to its waiters.
 fn Books.requeue(edit self, slot: Slot) {
   proved require @queues_agree() and @requests.get(slot) is not none
-  proved require @urgencies_agree(@tray_of(slot)?.helper, slot)
+  proved require @queued_by_urgency(slot)
   claim never panics
   claim @queues_agree() and @keeps_records(old self)
-  claim @urgencies_agree(@tray_of(slot)?.helper, none) and @keeps_urgencies(old self)
+  claim @queued_by_urgency(none) and @keeps_urgencies(old self)
+  claim every other: Slot {
+    @tray_of(slot)?.helper == other or @lent_to(other) == (old self).lent_to(other)
+  }
+
+  claim if @tray_of(slot) is some(tray)
+      and tray.stage != :ahead
+      and (old @waiter_links).top_of(slot) >= (old @request_links).urgency_of(slot) {
+    @lent_to(tray.helper) == max((old self).lent_to(tray.helper), (old @waiter_links).top_of(slot))
+  }
 
   request = @requests.at(slot)
   urgency = @waiter_links.top_urgency(request.waiters)
@@ -972,13 +1106,18 @@ fn Books.requeue(edit self, slot: Slot) {
 // Works out a thread's urgency afresh, and then that of each helper down its chain, until one stays
 // the same.
 fn Books.update_urgencies(edit self, first: Slot, edit events: List<Event>) {
+  spec level = (old self).due_to(first)
+  spec rises = (old self).is_rising(first)
+
   proved require @queues_agree() and @threads.get(first) is not none
   proved require @ranks_fall()
-  proved require @urgencies_agree(first, none)
+  proved require @queued_by_urgency(none)
   claim never panics
   claim terminates
   claim @queues_agree() and @keeps_records(old self)
-  claim @urgencies_agree(none, none)
+  claim @queued_by_urgency(none)
+  claim if (old self).urgencies_agree(first, none) { @urgencies_agree(none, none) }
+  claim @only_updated_chain(old self, first)
   claim @reports(old self, none, old events, events)
   claim every thread: Slot {
     @rank(thread) <= @rank(first) or @urgency_of(thread) == (old self).urgency_of(thread)
@@ -989,7 +1128,26 @@ fn Books.update_urgencies(edit self, first: Slot, edit events: List<Event>) {
   var slot = first
   loop {
     invariant @queues_agree() and @keeps_records(old self) and @threads.get(slot) is not none
-    invariant @urgencies_agree(slot, none)
+    invariant @queued_by_urgency(none)
+    invariant every thread: Slot {
+      if thread != slot and (thread == first or (old self).is_up_to_date(thread)) {
+        @is_up_to_date(thread)
+      }
+    }
+
+    invariant if (old self).is_up_to_date(first) { slot == first and identical(self, old self) }
+    invariant every thread: Slot {
+      if (old self).leads_to(slot, thread) { (old self).leads_to(first, thread) }
+    }
+
+    invariant if rises { @due_to(slot) >= level and @is_right_above(level) }
+    invariant every thread: Slot {
+      if @urgency_of(thread) != (old self).urgency_of(thread) {
+        (old self).leads_to(first, thread)
+          and if rises { ((old self).urgency_of(thread) else 0) < level }
+      }
+    }
+
     invariant @reports(old self, none, old events, events)
     invariant @rank(slot) <= @rank(first)
     invariant every thread: Slot {
@@ -1003,11 +1161,14 @@ fn Books.update_urgencies(edit self, first: Slot, edit events: List<Event>) {
       == @threads.at(slot).inbox.first
     prove @request_links.first(Tray { helper: slot, stage: :in_progress })
       == @threads.at(slot).in_progress.first
+    spec entered = self
     edit thread = @threads.at(slot)
     lent =
       max(@request_links.top_urgency(thread.inbox), @request_links.top_urgency(thread.in_progress))
     urgency = max(thread.own_urgency, lent)
+    prove urgency == entered.due_to(slot)
     if urgency == thread.urgency { return }
+    prove if rises { thread.urgency < level and urgency == level }
     thread.urgency = urgency
     parked_on = thread.parked_on
     events.push(:urgency_changed(@threads.id_at(slot), urgency))
@@ -1016,7 +1177,18 @@ fn Books.update_urgencies(edit self, first: Slot, edit events: List<Event>) {
     prove (old self).parked_on(slot) == request and (old @requests).get(request) is not none
     prove (old self).waits_on(slot) == @tray_of(request)?.helper
     @waiter_links.change_urgency(edit @requests.at(request).waiters, slot, urgency)
+    prove if rises {
+      @waiter_links.top_of(request) == max(entered.waiter_links.top_of(request), level)
+    }
+
+    spec helper = @requests.at(request).helper
+    prove if rises {
+      entered.waiter_links.top_of(request) <= entered.lent_to(helper)
+    }
+
     @requeue(request)
+    prove if rises { @lent_to(helper) == max(entered.lent_to(helper), level) }
+    prove every other: Slot { other == helper or @due_to(other) == entered.due_to(other) }
     prove @rank(@requests.at(request).helper) < @rank(slot)
     slot = @requests.at(request).helper
   }

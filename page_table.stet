@@ -17,6 +17,13 @@ pub fn PageTable.get(self, page: Page) -> Entry? { @entries.get(page) }
 
 // The pages that have an entry, lowest first.
 pub fn PageTable.pages(self) -> List<Page> {
+  claim never panics
+  claim terminates
+  claim every page: Page { result.has(page) == (@get(page) is not none) }
+  claim every j in 0..result.size {
+    every i in 0..j { result[i] < result[j] }
+  }
+
   var pages = @entries.keys()
   pages.sort_by_int(page => page)
   pages
@@ -76,6 +83,7 @@ pub fn PageTable.fill(edit self, first: Page, offered: [Entry]) -> List<Entry> {
 pub fn PageTable.remove(edit self, page: Page) -> Entry? {
   claim never panics
   claim result == (old self).get(page) and @get(page) is none and @changed_only(old self, page)
+  claim @entries.size == (old @entries).size - if result is none { 0 } else { 1 }
 
   removed = @entries.swap_remove(page)
 

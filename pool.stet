@@ -51,6 +51,13 @@ pub fn Pool.add(edit self, take record: T) -> Id<T> {
 
 // Gives a record a new id in the same slot, so that its old one finds nothing.
 pub fn Pool.renew(edit self, slot: Slot) {
+  proved require @get(slot) is not none
+  claim never panics except [is_full]
+  claim identical(@get(slot), (old self).get(slot)) and @id_at(slot).serial == old @next_serial
+  claim @changed_only(old self, slot)
+    and @size() == (old self).size()
+    and @next_serial == old @next_serial + 1
+
   serial = @next_serial
   @next_serial = serial.checked_add(1) else is_full()
   @cells[slot].serial = serial

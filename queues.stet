@@ -241,6 +241,10 @@ pub fn Links.change_urgency(edit self, edit queue: Queue, slot: Slot, urgency: U
     @is_newest(slot)
   }
 
+  claim if urgency >= (old self).urgency_of(slot) {
+    @top_of(name) == max((old self).top_of(name), urgency)
+  }
+
   if @links[slot].urgency == urgency { return }
   @remove(edit queue, slot)
   @push(edit queue, proof_only(name), slot, urgency)
