@@ -72,6 +72,7 @@ pub fn PageTable.fill(edit self, first: Page, offered: [Entry]) -> List<Entry> {
       @get(page) == ((old self).get(page) else offered[..i].get(page - first))
     }
 
+    // What's left over so far was offered to just those pages.
     invariant left_over == (old self).surplus(first, offered[..i])
 
     if not @add(first + i, entry) { left_over.push(entry) }
