@@ -385,31 +385,8 @@ fn Books.hand_over(edit self, region: Slot, helper: Slot, edit events: List<Even
   @regions.at(region).requests.entries.size
 }
 
-// Updates both helpers' chains after a handover.
-fn Books.pass_urgency(edit self, previous: Slot, helper: Slot, edit events: List<Event>) {
-  proved require @queues_agree() and @ranks_fall() and @queued_by_urgency(none)
-  proved require @threads.get(previous) is not none and @threads.get(helper) is not none
-  proved require @has_passed_urgency(previous, helper)
-  claim never panics
-  claim terminates
-  claim @queues_agree() and @keeps_records(old self) and @urgencies_agree(none, none)
-  claim @reports(old self, none, old events, events)
-
-  // The new helper goes first. Otherwise a thread that holds both of them up would fall and rise
-  // again, which would report two changes and cost it its place in a queue.
-  @update_urgencies(helper, edit events)
-  spec raised = self
-  @update_urgencies(previous, edit events)
-
-  // No thread changes twice, since the old helper's chain was already too urgent to be raised.
-  proof chain_is_kept(old self, raised, previous)
-  prove every thread: Slot {
-    raised.urgency_of(thread) == (old self).urgency_of(thread)
-      or raised.urgency_of(thread) == @urgency_of(thread)
-  }
-}
-
-// The same, except that it leaves both helpers' urgencies out of date.
+// Moves a region and its requests to another helper, and leaves both helpers' urgencies out of
+// date.
 fn Books.move_region(edit self, region: Slot, helper: Slot) {
   proved require @is_sound() and @threads.get(helper) is not none
   proved require @regions.get(region) is not none and @chain_avoids(helper, region)
@@ -506,6 +483,30 @@ fn Books.resend_request(edit self, slot: Slot, helper: Slot) {
   @request_links.push(edit @threads.at(helper).queue_at(stage), proof_only(tray), slot, urgency)
   request.helper = helper
   request.stage = stage
+}
+
+// Updates both helpers' chains after a handover.
+fn Books.pass_urgency(edit self, previous: Slot, helper: Slot, edit events: List<Event>) {
+  proved require @queues_agree() and @ranks_fall() and @queued_by_urgency(none)
+  proved require @threads.get(previous) is not none and @threads.get(helper) is not none
+  proved require @has_passed_urgency(previous, helper)
+  claim never panics
+  claim terminates
+  claim @queues_agree() and @keeps_records(old self) and @urgencies_agree(none, none)
+  claim @reports(old self, none, old events, events)
+
+  // The new helper goes first. Otherwise a thread that holds both of them up would fall and rise
+  // again, which would report two changes and cost it its place in a queue.
+  @update_urgencies(helper, edit events)
+  spec raised = self
+  @update_urgencies(previous, edit events)
+
+  // No thread changes twice, since the old helper's chain was already too urgent to be raised.
+  proof chain_is_kept(old self, raised, previous)
+  prove every thread: Slot {
+    raised.urgency_of(thread) == (old self).urgency_of(thread)
+      or raised.urgency_of(thread) == @urgency_of(thread)
+  }
 }
 
 // Forgets a running thread that serves no regions.
@@ -1064,6 +1065,8 @@ fn Books.stop_waiting(edit self, thread: Slot, slot: Slot, edit events: List<Eve
   edit request = @requests.at(slot)
   @waiter_links.remove(edit request.waiters, thread)
   helper = request.helper
+  prove @urgencies_agree(helper, slot)
+  prove @keeps_requests(old self) and @keeps_regions(old self)
   if request.stage is :in_progress or request.waiters.first is not none {
     prove if @first_waiter(slot) is some(waiter) { @parked_on(waiter) == slot }
     @requeue(slot)
@@ -1073,8 +1076,9 @@ fn Books.stop_waiting(edit self, thread: Slot, slot: Slot, edit events: List<Eve
   }
 
   prove @urgencies_agree(helper, none)
-  prove @pages_agree()
+  prove @keeps_other_entries(old self, was.region, was.page)
   @update_urgencies(helper, edit events)
+  proof pages_still_agree(old self, self, slot)
 }
 
 // Moves a request to its place in its helper's queue, after a change to its waiters.
