@@ -1,5 +1,5 @@
 # pagefault
-A kernel's fault dispatcher, as a Stet package. It turns a thread's missing page into a message to a helper, parks the thread in a hashed wait queue, and wakes it when the helper answers. Faults on one tile of pages share a request, a helper borrows the urgency of those who wait on it, and a helper can fault in its turn. You can also ask for pages before anyone needs them.
+A kernel's fault dispatcher, as a Stet package. It turns a thread's missing page into a message to a helper, parks the thread in a hashed wait queue, and wakes it when the helper answers. Faults on one tile of pages share a request, a helper borrows the urgency of those who wait on it, and a helper can fault in its turn. You can also ask for pages before anyone needs them, and swap a region's helper without losing its pages.
 
 The package only keeps the books. You run the threads, own the memory and make one call at a time. It uses no ports.
 
@@ -38,7 +38,7 @@ urgency_changed(#1, 9)
 woke(#0, 42)
 urgency_changed(#1, 1)
 ```
-[demo/main.stet](demo/main.stet) goes on to a nested fault, a circle, a late answer, tiles and reading ahead. Build it with `stet build demo/main.stet -o tmp/demo`, and run `tmp/demo`.
+[demo/main.stet](demo/main.stet) goes on to a nested fault, a circle, a late answer, tiles, reading ahead and a handover. Build it with `stet build demo/main.stet -o tmp/demo`, and run `tmp/demo`.
 
 ## Tiles and reading ahead
 ```stet
@@ -83,6 +83,53 @@ the viewer jumps elsewhere, and cancels 127 tiles
 - Once a fault joins one that hasn't been received, it's an ordinary request, as if that fault had just made it.
 - `cancel_read_ahead(region)` withdraws those that have been neither received nor joined.
 
+## Handing a region over
+If a helper hangs or is upgraded, give its region to another, which may be running or parked.
+```stet
+import kernel/pagefault { Dispatcher, Event, Extent, FaultError }
+
+fn main() {
+  var kernel = Dispatcher.new(), events = List<Event>()
+  viewer = kernel.add_thread(space: 1, urgency: 9)
+  hung = kernel.add_thread(space: 2, urgency: 1)
+  fresh = kernel.add_thread(space: 2, urgency: 1)
+  scan = kernel.add_region(Extent { space: 1, start: 0, end: 1 << 22 }, hung)
+  _ = kernel.fault(viewer, 70_000, edit events)
+  late = kernel.receive(hung) else return
+  events.clear()
+
+  moved = kernel.hand_over_region(scan, fresh, edit events) catch FaultError.circle(waits) {
+    Console.print("choose another helper, since {waits[0].thread} would wait on itself")
+    return
+  }
+
+  if moved > 0 { Console.print("tell {fresh} that it has a message") }
+  Console.print("the old answer is {kernel.supply(hung, late, 42, edit events)}")
+
+  for event in events { Console.print("{event}") }
+  events.clear()
+}
+```
+```text
+tell #2 that it has a message
+the old answer is outdated
+urgency_changed(#2, 9)
+urgency_changed(#1, 1)
+```
+The region keeps its id, its pages and its tile size. Its waiters stay parked in the same order, and their urgency goes with them. Only a thread whose urgency ends up different gets an event. The old helper keeps its other regions, and removing it no longer affects this one.
+
+| The region's request | What becomes of it |
+|-|-|
+| It has waiters. | It moves, and the new helper receives it, even if the old one already had. |
+| It's only reading ahead, and hasn't been received. | It moves as reading ahead, and can still be canceled. |
+| It has been received, and has no waiters. | It's dropped. |
+
+- Those that move are queued as if they had just been made, lowest page first. The call returns how many moved.
+- An answer to a request that was received before the handover is outdated, whoever gives it, even once the region has been handed back.
+- Naming the helper that the region already has changes nothing, and returns 0.
+- An unknown region is a misuse, and after that an unknown thread.
+- If the new helper is itself waiting on the region, directly or through other helpers, the call fails with `FaultError.circle(waits)` and changes nothing. The first wait is the one on this region, as it would have become. Choose another helper, or `interrupt` one of those threads and try again.
+
 ## Calls
 A page is a number, which is an address divided by your page size, and a region can end at page 2^56 at most. An urgency is from 0 to 255, and higher is more urgent.
 
@@ -90,6 +137,7 @@ A page is a number, which is an address divided by your page size, and a region 
 |-|-|
 | `add_thread`, `remove_thread` | Any thread can be a helper. Removing one also removes the regions that it serves. |
 | `add_region`, `remove_region`, `replace_region` | A region is a range of pages in one address space, with one helper and one tile size. |
+| `hand_over_region` | Gives a region to another helper, and says how many requests moved. It can fail with `:circle(waits)`. |
 | `fault` | Returns `:present`, `:asked` or `:joined`, or fails with `:unmapped` or `:circle(waits)`. |
 | `read_ahead`, `cancel_read_ahead` | Make requests that nobody waits on yet, and withdraw them. Both say how many. |
 | `receive` | Gives a helper its most urgent new request, which names a tile by its first `page`, `offset` and `page_count`. |
@@ -125,8 +173,11 @@ These times are from [bench/main.stet](bench/main.stet), on one core of a virtua
 | Lend urgency down a chain of a million helpers, or name them in a circle | 25 or 50 ns |
 | Page in and touch each of 4 million pages in tiles of 64, by faults or by reading ahead | 85 ns |
 | Read 65,536 tiles ahead, and cancel them | 65 ns |
+| Hand over a million requests, with 4 or 256 different urgencies | 300 or 1,700 ns |
 
 `read_ahead` looks at a tile's pages until it finds a missing one, so its time grows with the pages that are already present. That came to 7 s for a range with 134 million of them. `cancel_read_ahead` looks at each of the region's outstanding requests, including those that it leaves.
+
+`hand_over_region` sorts the region's outstanding requests, and walks the new helper's chain to look for a circle. It doesn't look at the region's pages.
 
 A fault by a helper that has requests of its own walks the chain that it would join, to look for a circle. So building one chain of such helpers from its far end takes quadratic time, which is about 3 s for 40,000.
 
@@ -134,11 +185,12 @@ A fault by a helper that has requests of its own walks the chain that it would j
 These hold after any sequence of calls. The claims are on the calls in [pagefault.stet](pagefault.stet) and in [laws.stet](laws.stet), and [terms.stet](terms.stet) defines their words.
 - **One request for each tile.** A tile never has two outstanding requests. A fault on a missing page makes a request if its tile has none, and otherwise joins the one that it has. `request_count` counts those that are outstanding.
 - **Receiving.** A running helper gets each request in its inbox once, most urgent first, and gets none only if there are none. The request names the right region, first page, offset and number of pages. Some thread is waiting on it, unless it's reading ahead, and then the helper has had every request that a thread waits on.
-- **Reading ahead.** `read_ahead` succeeds exactly when its region exists and the range touches at most 65,536 of its tiles. It makes a request for just those that have a missing page and no request, and gives their number and their helper. Such a request stays as it is until it's joined, received or canceled, or its region is gone. `cancel_read_ahead` withdraws and counts just those of its region that are left. Neither call parks a thread or changes an urgency.
-- **Late answers.** Once a region has been removed or replaced, or its helper has been removed, every answer for it is outdated. So is a second answer to a request. An outdated answer installs no page, reports no event and changes nothing.
-- **Timely answers.** A request that has been received stays outstanding until it's answered or its region is gone. Until then, an answer is accepted exactly when it comes from the request's helper, while that helper is running, and is a refusal or has one frame for each page. Any other fails, and is never called outdated.
-- **Circles.** Helpers never wait on each other in a circle. A fault fails with `:circle` exactly when it would complete one, and the waits that it names are that circle. `chain` lists the real waits, as far as a running thread.
-- **Waking.** A parked thread always waits on an outstanding request. Its wait only ends by an answer to that request, an interrupt, the loss of its region or its own removal. In all but the last case it gets exactly one event, with its own page's frame or the right reason. One request's waiters are told most urgent first.
+- **Reading ahead.** `read_ahead` succeeds exactly when its region exists and the range touches at most 65,536 of its tiles. It makes a request for just those that have a missing page and no request, and gives their number and their helper. Such a request stays as it is until it's joined, received or canceled, or its region is gone or handed over. `cancel_read_ahead` withdraws and counts just those of its region that are left. Neither call parks a thread or changes an urgency.
+- **Handing over.** `hand_over_region` succeeds exactly when its region and thread exist and it would make no circle. It changes the region's helper, and no page's frame, and every thread waits for the page that it did. Its only events are for the urgencies that end up different. The region's requests move or are dropped as the table above says, it returns how many moved, and other regions' requests stay as they are. Naming the same helper changes nothing, and returns 0.
+- **Late answers.** Once a region has been removed or replaced, or its helper has been removed, every answer for it is outdated. So is a second answer to a request, and, for good, any answer to one that was received before its region was handed over. An outdated answer installs no page, reports no event and changes nothing.
+- **Timely answers.** A request that has been received stays outstanding until it's answered, or its region is gone or handed over. Until then, an answer is accepted exactly when it comes from the request's helper, while that helper is running, and is a refusal or has one frame for each page. Any other fails, and is never called outdated.
+- **Circles.** Helpers never wait on each other in a circle. A fault or a handover fails with `:circle` exactly when it would complete one, and the waits that it names are that circle. `chain` lists the real waits, as far as a running thread.
+- **Waking.** A parked thread always waits on an outstanding request. Its wait only ends by an answer for its tile, an interrupt, the loss of its region or its own removal. In all but the last case it gets exactly one event, with its own page's frame or the right reason. One request's waiters are told most urgent first.
 - **Urgency.** A helper is at least as urgent as every thread that waits on it, directly or through others. A thread has its own urgency, or else that of a more urgent thread that's waiting on it now. Each change is reported once.
 - **Frames.** An accepted answer puts each frame in its own page if that's missing, and otherwise returns it as spare, once and in page order. It never changes a present page's frame. The one frame of a `supply` is never spare. `fault` and `frame_at` give a page's frame until `evict` returns it, or its region goes and one `:released` event reports it. Nothing else changes a page's frame.
 - **Events.** A call keeps the events that are already in the list, and adds none but those above.
@@ -155,6 +207,7 @@ These hold after any sequence of calls. The claims are on the calls in [pagefaul
 
 ## What's only tested
 - The order among threads or requests of equal urgency, and among requests that read ahead. The queues are proved to keep equals in order of arrival, but when the dispatcher sends one to the back is only tested.
+- That a handover queues requests lowest page first, behind their equals, and leaves their waiters in order.
 - That memory follows the pages in use.
 - That `:overlaps` names the lowest of the regions in the way, and the text of each failure.
 
