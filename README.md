@@ -182,13 +182,13 @@ These times are from [bench/main.stet](bench/main.stet), on one core of a virtua
 A fault by a helper that has requests of its own walks the chain that it would join, to look for a circle. So building one chain of such helpers from its far end takes quadratic time, which is about 3 s for 40,000.
 
 ## What's proved
-These hold after any sequence of calls. The claims are on the calls in [pagefault.stet](pagefault.stet) and in [laws.stet](laws.stet), and [terms.stet](terms.stet) defines their words.
+These hold after any sequence of calls, so long as none panics. The claims are on the calls in [pagefault.stet](pagefault.stet) and in [laws.stet](laws.stet), and [terms.stet](terms.stet) defines their words.
 - **One request for each tile.** A tile never has two outstanding requests. A fault on a missing page makes a request if its tile has none, and otherwise joins the one that it has. `request_count` counts those that are outstanding.
-- **Receiving.** A running helper gets each request in its inbox once, most urgent first, and gets none only if there are none. The request names the right region, first page, offset and number of pages. Some thread is waiting on it, unless it's reading ahead, and then the helper has had every request that a thread waits on.
-- **Reading ahead.** `read_ahead` succeeds exactly when its region exists and the range touches at most 65,536 of its tiles. It makes a request for just those that have a missing page and no request, and gives their number and their helper. Such a request stays as it is until it's joined, received or canceled, or its region is gone or handed over. `cancel_read_ahead` withdraws and counts just those of its region that are left. Neither call parks a thread or changes an urgency.
-- **Handing over.** `hand_over_region` succeeds exactly when its region and thread exist and it would make no circle. It changes the region's helper, and no page's frame, and every thread waits for the page that it did. Its only events are for the urgencies that end up different. The region's requests move or are dropped as the table above says, it returns how many moved, and other regions' requests stay as they are. Naming the same helper changes nothing, and returns 0.
-- **Late answers.** Once a region has been removed or replaced, or its helper has been removed, every answer for it is outdated. So is a second answer to a request, and, for good, any answer to one that was received before its region was handed over. An outdated answer installs no page, reports no event and changes nothing.
-- **Timely answers.** A request that has been received stays outstanding until it's answered, or its region is gone or handed over. Until then, an answer is accepted exactly when it comes from the request's helper, while that helper is running, and is a refusal or has one frame for each page. Any other fails, and is never called outdated.
+- **Receiving.** A running helper gets its outstanding requests once each, most urgent first, and `receive` only gives none once it has had them all. A request names the right region, first page, offset and number of pages. When it's received, either a thread is waiting on it or it's reading ahead. Reading ahead comes after all of that helper's requests that have a waiter.
+- **Reading ahead.** `read_ahead` succeeds exactly when its region exists and the range touches at most 65,536 of its tiles. It asks for just those tiles that have a missing page and no request, and returns their number and their helper. Such a request stays as it is until it's joined, received or canceled, or its region is gone or handed over. `cancel_read_ahead` withdraws and counts just those of its region that have been neither joined nor received. Neither call parks a thread or changes an urgency.
+- **Handing over.** `hand_over_region` succeeds exactly when its region and thread exist and it would make no circle. The region gets its new helper, every page keeps its frame, and every parked thread goes on waiting for the same page. The only events are for the urgencies that end up different. The region's requests move or are dropped as the table above says, and the call returns how many moved. Other regions' requests stay as they are. Naming the same helper changes nothing, and returns 0.
+- **Late answers.** Once a region has been removed or replaced, or its helper has been removed, every answer for it is outdated. So is every answer to a request that has already had one accepted, or that was received before its region was handed over. An outdated answer installs no page, reports no event and changes nothing.
+- **Timely answers.** A request that has been received stays outstanding until it's answered, or its region is gone or handed over. Until then, an answer is accepted exactly when it comes from the request's helper, while that helper is running, and is a refusal or has one frame for each page. Any other answer to it fails with a `Misuse`.
 - **Circles.** Helpers never wait on each other in a circle. A fault or a handover fails with `:circle` exactly when it would complete one, and the waits that it names are that circle. `chain` lists the real waits, as far as a running thread.
 - **Waking.** A parked thread always waits on an outstanding request. Its wait only ends by an answer for its tile, an interrupt, the loss of its region or its own removal. In all but the last case it gets exactly one event, with its own page's frame or the right reason. One request's waiters are told most urgent first.
 - **Urgency.** A helper is at least as urgent as every thread that waits on it, directly or through others. A thread has its own urgency, or else that of a more urgent thread that's waiting on it now. Each change is reported once.
@@ -199,9 +199,11 @@ These hold after any sequence of calls. The claims are on the calls in [pagefaul
 - **Ending.** Every call ends, including each walk down a chain, and no link leads to a record that's gone. No call panics, apart from the cases below.
 
 ### Where the proofs stop
+- Nothing checks that a frame is free. If a helper supplies one frame for two pages, it's handed back twice, so check a helper's frames before you pass them on.
 - Nothing ties an id to its dispatcher, so one from another dispatcher, or from a copy, may name a different thread or region. A request from there is only accepted if one that's in progress here has the same ids, page and offset.
-- A call panics if memory runs out or a table is full. There's room for about 2^32 each of threads, regions, requests and pages in use in a region, and for 2^63 ids of each kind.
-- `add_region` and `replace_region` aren't proved never to panic. They add to a `SortedMap`, whose limit of 2^48 entries can't be reached here, but the prover can't rule it out. Their other claims hold for every call that doesn't panic.
+- A number that's out of its type's range panics before the call starts. That includes a page below 0 or above 2^56, even as one end of a range to read ahead.
+- A call panics if memory runs out or a table is full. The tables are meant to have room for about 2^32 each of threads, regions, requests and pages in use in a region, and for 2^63 ids of each kind. That isn't proved, and is only tested up to a million threads, regions and requests, and 4 million pages.
+- `add_region` and `replace_region` aren't proved never to panic. They add to a `SortedMap`, whose limit of 2^48 entries can't be reached here, but the prover can't rule it out.
 - The claims of Stet's own `Map`, `List` and `SortedMap` are assumed.
 - Nothing proves that a helper ever answers, or how long a call takes.
 
@@ -209,6 +211,6 @@ These hold after any sequence of calls. The claims are on the calls in [pagefaul
 - The order among threads or requests of equal urgency, and among requests that read ahead. The queues are proved to keep equals in order of arrival, but when the dispatcher sends one to the back is only tested.
 - That a handover queues requests lowest page first, behind their equals, and leaves their waiters in order.
 - That memory follows the pages in use.
-- That `:overlaps` names the lowest of the regions in the way, and the text of each failure.
+- That `:overlaps` names the lowest of the regions in the way, and the text of a `:circle` failure.
 
 Examples test those, and the proved rules too. So do random runs of many threads, which are compared with a plain model after every call. They use both small and huge page numbers, tiles of up to three pages, frames of all 64 bits, and event lists that haven't been cleared. A script runs the benchmark's loads at full size.
