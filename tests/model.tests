@@ -197,9 +197,10 @@ fn Model.ask(edit self, region: Region, tile: Tile, is_reading_ahead: Bool) {
   @next_number += 1
 }
 
-pub fn Model.read_ahead(edit self, id: RegionId, start: Size, end: Size) -> ReadAhead {
+pub fn Model.read_ahead(edit self, id: RegionId, start: Int, end: Int) -> ReadAhead {
   region = @region(id)
-  (from, to) = (max(start, region.extent.start), min(end, region.extent.end))
+  from = start.clamp(region.extent.start, region.extent.end)
+  to = end.clamp(region.extent.start, region.extent.end)
 
   // This only spares the loop below from ranges that it would never finish.
   if to - from > 65_536 * region.tile_size { fail Misuse.too_many_tiles }

@@ -1,6 +1,6 @@
 // Reading ahead over ranges whose ends aren't pages.
 
-import pagefault { Extent, RegionId }
+import pagefault { Extent, Page, RegionId }
 import ./scan_scene { ScanScene }
 
 // Counts the requests that are made by reading from `start` up to `end`.
@@ -43,4 +43,37 @@ test "a range can run past the last page that there is" {
   last = s.kernel.add_region(Extent { space: 3, start: top - 10, end: top }, s.decoder, 4)
   expect read(edit s, last, top - 3, top + 101) == 2
   expect s.receive_all() == [(top - 6, 4), (top - 2, 2)]
+}
+
+// One end of a range, which may be any number, or close to the region's start.
+type End = anywhere(Int) | near(i8)
+
+fn End.number(self, first_page: Page) -> Int {
+  match self {
+    :anywhere(number) => number
+    :near(distance) => first_page + distance
+  }
+}
+
+type Few = Int where 1 <= it <= 20
+
+test "any range asks for just the tiles that have one of its pages" (
+  from: End,
+  to: End,
+  page_count: Few,
+  tile_size: Few,
+) {
+  var s = ScanScene.new(tile_size: 64)
+  first = each(0, 5, 1 << 32, (1 << 56) - page_count)
+  extent = Extent { space: 3, start: first, end: first + page_count }
+  region = s.kernel.add_region(extent, s.decoder, tile_size)
+  (start, end) = (from.number(first), to.number(first))
+
+  var touched = List<(Int, Int)>()
+  for tile in List.filled_by(page_count, i => first + i).chunks(tile_size) {
+    if tile.any(page => start <= page < end) { touched.push((tile[0], tile.size)) }
+  }
+
+  expect read(edit s, region, start, end) == touched.size
+  expect s.receive_all() == touched
 }
