@@ -14,6 +14,7 @@
 8. Reading ahead never parks a thread or changes an urgency. A helper never receives it before a request that a thread waits on.
 9. A handover never releases a page or changes its frame.
 10. Once a region has been handed over, no answer to one of its requests that was received before then installs a page or wakes a thread.
+11. Reading ahead never panics over its range, and asks for just what the part of the range inside the region would.
 
 ## Other rules
 - A region has one helper, which can be any thread.

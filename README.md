@@ -78,7 +78,7 @@ the viewer jumps elsewhere, and cancels 127 tiles
 - `supply_tile` takes one frame for each page, in order. Any other number is a misuse, and so is `supply` for a tile of several pages.
 - Eviction is by page, so a tile can be partly present. An answer fills the pages that are missing when it comes, and the others keep their frames. The frames that it didn't use come back in `:accepted(spare)`, in page order. Free them. Unlike `:released` frames, they have nothing to unmap.
 
-**Reading ahead.** `read_ahead(region, start, end)` asks for each tile that the range touches, if it has a missing page and no request. As in an `Extent`, the range leaves out `end`. Pages outside the region are ignored, and it's a misuse to touch more than 65,536 of its tiles in one call. The helper may be running or parked.
+**Reading ahead.** `read_ahead(region, start, end)` asks for each tile that the range touches, if it has a missing page and no request. As in an `Extent`, the range leaves out `end`. Either end can be any `Int`, even one below 0, since whatever is outside the region is ignored. It's a misuse to touch more than 65,536 of the region's own tiles in one call. The helper may be running or parked.
 - These requests lend no urgency. A helper receives them after every request that has a waiter, oldest first, and within one call lowest page first.
 - Once a fault joins one that hasn't been received, it's an ordinary request, as if that fault had just made it.
 - `cancel_read_ahead(region)` withdraws those that have been neither received nor joined.
@@ -185,7 +185,7 @@ A fault by a helper that has requests of its own walks the chain that it would j
 These hold after any sequence of calls, so long as none panics. The claims are on the calls in [pagefault.stet](pagefault.stet) and in [laws.stet](laws.stet), and [terms.stet](terms.stet) defines their words.
 - **One request for each tile.** A tile never has two outstanding requests. A fault on a missing page makes a request if its tile has none, and otherwise joins the one that it has. `request_count` counts those that are outstanding.
 - **Receiving.** A running helper gets its outstanding requests once each, most urgent first, and `receive` only gives none once it has had them all. A request names the right region, first page, offset and number of pages. When it's received, either a thread is waiting on it or it's reading ahead. Reading ahead comes after all of that helper's requests that have a waiter.
-- **Reading ahead.** `read_ahead` succeeds exactly when its region exists and the range touches at most 65,536 of its tiles. It asks for just those tiles that have a missing page and no request, and returns their number and their helper. Such a request stays as it is until it's joined, received or canceled, or its region is gone or handed over. `cancel_read_ahead` withdraws and counts just those of its region that have been neither joined nor received. Neither call parks a thread or changes an urgency.
+- **Reading ahead.** Whatever numbers the range's ends are, `read_ahead` succeeds exactly when its region exists and the range touches at most 65,536 of its tiles. It asks for just those tiles that have a missing page and no request, and returns their number and their helper. Such a request stays as it is until it's joined, received or canceled, or its region is gone or handed over. `cancel_read_ahead` withdraws and counts just those of its region that have been neither joined nor received. Neither call parks a thread or changes an urgency.
 - **Handing over.** `hand_over_region` succeeds exactly when its region and thread exist and it would make no circle. The region gets its new helper, every page keeps its frame, and every parked thread goes on waiting for the same page. The only events are for the urgencies that end up different. The region's requests move or are dropped as the table above says, and the call returns how many moved. Other regions' requests stay as they are. Naming the same helper changes nothing, and returns 0.
 - **Late answers.** Once a region has been removed or replaced, or its helper has been removed, every answer for it is outdated. So is every answer to a request that has already had one accepted, or that was received before its region was handed over. An outdated answer installs no page, reports no event and changes nothing.
 - **Timely answers.** A request that has been received stays outstanding until it's answered, or its region is gone or handed over. Until then, an answer is accepted exactly when it comes from the request's helper, while that helper is running, and is a refusal or has one frame for each page. Any other answer to it fails with a `Misuse`.
@@ -201,7 +201,7 @@ These hold after any sequence of calls, so long as none panics. The claims are o
 ### Where the proofs stop
 - Nothing checks that a frame is free. If a helper supplies one frame for two pages, it's handed back twice, so check a helper's frames before you pass them on.
 - Nothing ties an id to its dispatcher, so one from another dispatcher, or from a copy, may name a different thread or region. A request from there is only accepted if one that's in progress here has the same ids, page and offset.
-- A number that's out of its type's range panics before the call starts. That includes a page below 0 or above 2^56, even as one end of a range to read ahead.
+- A number that's out of its type's range panics before the call starts. That includes a page below 0 or above 2^56, though not the ends of a range to read ahead.
 - A call panics if memory runs out or a table is full. The tables are meant to have room for about 2^32 each of threads, regions, requests and pages in use in a region, and for 2^63 ids of each kind. That isn't proved, and is only tested up to a million threads, regions and requests, and 4 million pages.
 - `add_region` and `replace_region` aren't proved never to panic. They add to a `SortedMap`, whose limit of 2^48 entries can't be reached here, but the prover can't rule it out.
 - The claims of Stet's own `Map`, `List` and `SortedMap` are assumed.

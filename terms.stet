@@ -127,7 +127,7 @@ pub spec fn Dispatcher.tile_of(self, region: RegionId, page: Page) -> Page? {
 }
 
 // Counts the region's tiles that have a page from `start` up to `end`.
-pub spec fn Dispatcher.tiles_touched(self, region: RegionId, start: Page, end: Page) -> Int {
+pub spec fn Dispatcher.tiles_touched(self, region: RegionId, start: Int, end: Int) -> Int {
   tiling = @tiling_of(region) else return 0
   first = max(start, tiling.start)
   last = min(end, tiling.end) - 1
@@ -139,8 +139,8 @@ pub spec fn Dispatcher.is_touched(
   self,
   region: RegionId,
   tile: Page,
-  start: Page,
-  end: Page,
+  start: Int,
+  end: Int,
 ) -> Bool {
   @tiling_of(region) is some(tiling)
     and max(start, tile) < min(end, min(tile + tiling.size, tiling.end))

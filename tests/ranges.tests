@@ -1,47 +1,42 @@
 // Reading ahead over ranges whose ends aren't pages.
 
-import pagefault { Extent, Page, RegionId }
+import pagefault { Extent, Page }
 import ./scan_scene { ScanScene }
-
-// Counts the requests that are made by reading from `start` up to `end`.
-fn read(edit s: ScanScene, region: RegionId, start: Int, end: Int) -> Int {
-  s.kernel.read_ahead(region, start, end).count
-}
 
 test "a viewer can read a margin around a page that's near the top of its scan" {
   var s = ScanScene.new(tile_size: 64)
   page = each(128, 127)
-  expect read(edit s, s.scan, page - 128, page + 128) == 4
+  expect s.kernel.read_ahead(s.scan, page - 128, page + 128).count == 4
   expect s.receive_all() == [(0, 64), (64, 64), (128, 64), (192, 64)]
 }
 
 test "a range that's below page 0, or goes backward past it, asks for nothing" {
   var s = ScanScene.new(tile_size: 64)
   (start, end) = each((-500, 0), (5, -4), (Int.max_value(), Int.min_value()))
-  expect read(edit s, s.scan, start, end) == 0
+  expect s.kernel.read_ahead(s.scan, start, end).count == 0
   expect s.kernel.request_count() == 0
 }
 
 test "only the region's own tiles count toward the limit" {
   var s = ScanScene.new(tile_size: 64)
-  expect read(edit s, s.scan, Int.min_value(), Int.max_value()) == 65_536
+  expect s.kernel.read_ahead(s.scan, Int.min_value(), Int.max_value()).count == 65_536
 
   s = ScanScene.new(tile_size: 1)
-  expect read(edit s, s.scan, Int.min_value(), Int.max_value()) fails :too_many_tiles
+  expect s.kernel.read_ahead(s.scan, Int.min_value(), Int.max_value()) fails :too_many_tiles
   expect s.kernel.request_count() == 0
 }
 
 test "an unknown region is a misuse, wherever the range starts" {
   var s = ScanScene.new(tile_size: 64)
   s.kernel.remove_region(s.scan, edit s.events)
-  expect read(edit s, s.scan, -4, 6) fails :unknown_region
+  expect s.kernel.read_ahead(s.scan, -4, 6) fails :unknown_region
 }
 
 test "a range can run past the last page that there is" {
   var s = ScanScene.new(tile_size: 64)
   top = 1 << 56
   last = s.kernel.add_region(Extent { space: 3, start: top - 10, end: top }, s.decoder, 4)
-  expect read(edit s, last, top - 3, top + 101) == 2
+  expect s.kernel.read_ahead(last, top - 3, top + 101).count == 2
   expect s.receive_all() == [(top - 6, 4), (top - 2, 2)]
 }
 
@@ -74,6 +69,6 @@ test "any range asks for just the tiles that have one of its pages" (
     if tile.any(page => start <= page < end) { touched.push((tile[0], tile.size)) }
   }
 
-  expect read(edit s, region, start, end) == touched.size
+  expect s.kernel.read_ahead(region, start, end).count == touched.size
   expect s.receive_all() == touched
 }
