@@ -30,6 +30,9 @@ pub fn Pool.new() -> Pool<T> { Pool { cells: [], vacant: [], next_serial: 0 } }
 
 pub fn Pool.size(self) -> Int { @cells.size - @vacant.size }
 
+// Counts its slots, whether they're in use or vacant.
+pub fn Pool.slot_count(self) -> Size { @cells.size }
+
 // Stores a record under an id that this pool has never given out.
 pub fn Pool.add(edit self, take record: T) -> Id<T> {
   claim never panics except [is_full]

@@ -49,7 +49,13 @@ fn heap_bytes() -> Int {
   runtime.read(:memory) else panic("a native build counts its memory")
 }
 
-// The count includes a block that the runtime only lets go of a second or two after it's freed.
+// The count includes large blocks for a second or two after they're freed.
+fn settled_heap_bytes() -> Int {
+  _ = tasks.sleep(3s)
+  heap_bytes()
+}
+
+// It only waits for the count to settle if it has to.
 fn check_memory_is_back(what: Str, dispatcher: Dispatcher, before: Int) {
   var kept = heap_bytes() - before
   for _ in 0..100 {
@@ -121,8 +127,125 @@ fn end_with_a_handover() {
   check(events.has(:woke(k.reader, 41)))
 }
 
+// Regions of equal size, which follow each other from page 0 of space 3, with a thread for each
+// page.
+data Shelf { regions: List<RegionId>, pages_each: Int, readers: List<ThreadId> }
+
+fn Kernel.add_shelf(edit self, page_count: Int, pages_each: Int) -> Shelf {
+  regions = List.filled_by(page_count / pages_each, i => {
+    extent = Extent { space: 3, start: i * pages_each, end: (i + 1) * pages_each }
+    @dispatcher.add_region(extent, @decoder)
+  })
+
+  Shelf {
+    regions,
+    pages_each,
+    readers: List.filled_by(page_count, _ => @dispatcher.add_thread(3, 5)),
+  }
+}
+
+type Source = faults | reading_ahead
+
+// Makes a request for each page of one of the regions.
+fn Kernel.ask(edit self, shelf: Shelf, position: Int, source: Source) {
+  var events = List<Event>()
+  (start, end) = (position * shelf.pages_each, (position + 1) * shelf.pages_each)
+  match source {
+    :faults => for page in start..end {
+      _ = @dispatcher.fault(shelf.readers[page], page, edit events)
+    }
+    :reading_ahead => for from in start..end by max_tiles_ahead {
+      _ = @dispatcher.read_ahead(shelf.regions[position], from, from + max_tiles_ahead)
+    }
+  }
+}
+
+// None of these leaves a page, so all that can be left is the memory for requests.
+type Fate = refused | withdrawn | dropped_by_handover | replaced
+
+// Ends the requests of the regions from `first` up to `end`, which are the only ones that have any.
+fn Kernel.end_requests(edit self, edit shelf: Shelf, first: Int, end: Int, fate: Fate) {
+  var events = List<Event>()
+  if fate is :refused | :dropped_by_handover {
+    while @dispatcher.receive(@decoder) is some(request) {
+      if fate is :refused { _ = @dispatcher.refuse(@decoder, request, edit events) }
+    }
+  }
+
+  if fate is :withdrawn | :dropped_by_handover {
+    for reader in shelf.readers[first * shelf.pages_each..end * shelf.pages_each] {
+      @dispatcher.interrupt(reader, edit events)
+    }
+  }
+
+  for edit region in shelf.regions[first..end] {
+    match fate {
+      :refused => {}
+      :withdrawn => _ = @dispatcher.cancel_read_ahead(region)
+      :dropped_by_handover => for helper in [@deputy, @decoder] {
+        _ = @dispatcher.hand_over_region(region, helper, edit events)
+      }
+      :replaced => region = @dispatcher.replace_region(region, @decoder, edit events)
+    }
+  }
+}
+
+// Asks for every page of a shelf, with this many regions' requests outstanding at a time.
+fn Kernel.pass_through(edit self, edit shelf: Shelf, at_once: Int, source: Source, fate: Fate) {
+  for first in 0..shelf.regions.size by at_once {
+    for position in first..first + at_once { @ask(shelf, position, source) }
+    check(@dispatcher.request_count() == at_once * shelf.pages_each)
+    @end_requests(edit shelf, first, first + at_once, fate)
+  }
+}
+
+// One dispatcher has every kind of burst in turn, so what's left of them can't add up either.
+fn end_in_every_way(pages_each: Int) {
+  var k = Kernel.new(), shelf = k.add_shelf(300_000, pages_each)
+
+  // The regions themselves take a little more room once they've been replaced.
+  k.end_requests(edit shelf, 0, shelf.regions.size, :replaced)
+  before = settled_heap_bytes()
+  for fate in Fate.all {
+    for source in Source.all {
+      for at_once in Set.of([1, shelf.regions.size]) {
+        k.pass_through(edit shelf, at_once, source, fate)
+        what = "{source.name} in {at_once} of {shelf.regions.size} regions at once, {fate.name}"
+        check_memory_is_back(what, k.dispatcher, before)
+      }
+    }
+  }
+}
+
+// The most is kept after as many requests as one call can make, if they're in many regions.
+fn keep_the_most() {
+  var k = Kernel.new(), shelf = k.add_shelf(max_tiles_ahead - 1, pages_each: 3)
+  before = settled_heap_bytes()
+  k.pass_through(edit shelf, shelf.regions.size, :faults, :refused)
+  check_memory_is_back("{shelf.readers.size} faults in regions of 3 pages", k.dispatcher, before)
+}
+
+// A copy's lists have no room to spare, so one more request makes each of them double.
+fn roll_back_to_a_copy() {
+  var k = Kernel.new()
+  before = settled_heap_bytes()
+  _ = k.dispatcher.read_ahead(k.scan, 1, max_tiles_ahead)
+  saved = copy k
+  check(k.dispatcher.cancel_read_ahead(k.scan) == max_tiles_ahead - 1)
+
+  k = saved
+  _ = k.dispatcher.read_ahead(k.scan, 0, 1)
+  check(k.dispatcher.cancel_read_ahead(k.scan) == max_tiles_ahead)
+  check_memory_is_back("a copy that grew by one request", k.dispatcher, before)
+}
+
 fn main() {
+  // These two come closest to the limit, so they go first, while the heap is clean.
+  roll_back_to_a_copy()
+  keep_the_most()
+
   for ending in ScanEnding.all { end_all_at_once(ending) }
   for ending in WaitEnding.all { end_with_a_wait(ending) }
   end_with_a_handover()
+  for pages_each in [1, 3, 300_000] { end_in_every_way(pages_each) }
 }
