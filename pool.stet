@@ -96,6 +96,24 @@ pub fn Pool.remove(edit self, slot: Slot) -> T {
   record
 }
 
+// Frees all of an empty pool's slots. The ids that it has given out go on finding nothing.
+pub fn Pool.free_slots(edit self) {
+  proved require @size() == 0
+  claim never panics
+  claim @slot_count() == 0 and @size() == 0 and @next_serial == old @next_serial
+  claim every slot: Slot { @get(slot) is none and (old self).get(slot) is none }
+
+  self = Pool { cells: [], vacant: [], next_serial: @next_serial }
+}
+
+// Frees the room that it has for more slots.
+pub fn Pool.shrink_to_fit(edit self) {
+  claim identical(self, old self)
+
+  @cells.shrink_to_fit()
+  @vacant.shrink_to_fit()
+}
+
 pub spec fn Pool.record_count(self) -> Int { @cells.count(cell => cell.record is not none) }
 
 // The id of the record that's in a slot.

@@ -21,6 +21,18 @@ test "a record that's renewed keeps its slot, and is only found by its new id" {
   expect not pool.has(first) and not pool.has(renewed)
 }
 
+test "an old id finds nothing after the pool's slots are freed and made again" {
+  var pool = Pool<Text>.new()
+  first = pool.add("psalter")
+  _ = pool.remove(first.slot)
+  pool.free_slots()
+  expect pool.slot_count() == 0 and not pool.has(first)
+
+  second = pool.add("herbal")
+  expect second.slot == first.slot
+  expect not pool.has(first) and pool.has(second)
+}
+
 type Step = add(u8) | remove(u8)
 
 test "a pool agrees with a list that only grows" (steps: List<Step>) {

@@ -37,6 +37,34 @@ test "canceling gives back the memory that a region used for reading ahead" {
   expect footprints[2] <= footprints[0] + 2000
 }
 
+test "the room for one call's reading ahead is kept for the next, and a larger burst's isn't" {
+  var s = Scene.new()
+  region = s.kernel.add_region(Extent { space: 1, start: 0, end: 1 << 22 }, s.decoder)
+  before = footprint(s.kernel)
+  _ = s.kernel.read_ahead(region, 0, 65_536)
+  expect s.kernel.cancel_read_ahead(region) == 65_536
+  expect before + 65_536 < footprint(s.kernel) <= before + 5_000_000
+
+  for start in [0, 65_536] { _ = s.kernel.read_ahead(region, start, start + 65_536) }
+  expect s.kernel.cancel_read_ahead(region) == 131_072
+  expect footprint(s.kernel) <= before + 1000
+}
+
+test "ordinary paging allocates nothing once it has started" {
+  var s = Scene.new()
+  pages = [100, 200]
+  for page in pages { pass_through(edit s, [s.ann], page, :withdrawn) }
+  allocated = sim.bytes_allocated(
+    () => for page in pages {
+      _ = s.fault(s.ann, page)
+      s.kernel.interrupt(s.ann, edit s.events)
+      s.events.clear()
+    }
+  )
+
+  expect allocated == 0
+}
+
 // The ways that a page stops being in use while its region stays.
 type Fate = evicted | refused | withdrawn
 
@@ -65,7 +93,8 @@ test "memory follows the pages in use, however the others went" (bursts: List<Bu
   var s = Scene.new()
   crowd = List.filled_by(255, _ => s.kernel.add_thread(0, 0))
 
-  // The room for requests is shared by all regions, and is kept, so it's counted from the start.
+  // The room for this few requests is shared by all regions, and is kept, so it's counted from the
+  // start.
   warm_up = s.kernel.add_region(Extent { space: 0, start: 1000, end: 2000 }, s.decoder)
   pass_through(edit s, crowd, 1000, :refused)
   s.kernel.remove_region(warm_up, edit s.events)
