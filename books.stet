@@ -70,6 +70,10 @@ data Tray { helper: Slot, stage: Stage }
 // ordinary paging nor one call's reading ahead has to allocate it again.
 const max_kept_slots = max_tiles_ahead
 
+// An empty wait queue has room for a few requests. The regions in this many slots keep theirs,
+// which is quickest, and takes under 400 KB. Any others borrow it.
+const regions_with_own_room = 4096
+
 // These are kept apart from Dispatcher, whose claims would have to hold between any two steps.
 type Books {
   threads: Pool<Thread>,
@@ -81,6 +85,10 @@ type Books {
   region_links: Links<Slot>,  // A queue for each helper.
   kept_slots: Size = 0,       // How many slots `requests` kept when it was last empty.
   ranks: ProofOnly<Ranks>,    // These show that there's no circle.
+
+  // Room for the regions' wait queues, and the region that was last lent some.
+  spare_room: SpareRoom<Slot> = SpareRoom.new(),
+  borrower: Slot = 0,
 }
 
 fn Books.new() -> Books {
@@ -549,8 +557,35 @@ inline fn Books.set_request(edit self, region: Slot, tile: Page, request: Slot?)
     @request_count_in(region) == (old self).request_count_in(region) - 1
   }
 
+  if region >= regions_with_own_room and region != @borrower { @lend_room(region) }
   edit requests = @regions.at(region).requests
   if request is some(slot) { _ = requests.add(tile, slot) } else { _ = requests.remove(tile) }
+}
+
+// Lends a region room for its wait queue. The last borrower gives its room back if it has no
+// requests, and otherwise it will be the borrower again when one of them ends.
+fn Books.lend_room(edit self, region: Slot) {
+  proved require @regions.get(region) is not none
+  claim never panics
+  claim identical(self, Books {
+    ..old self,
+    regions: @regions,
+    spare_room: @spare_room,
+    borrower: region,
+  })
+
+  claim @has_same_regions(old self) and @keeps_page_tables(old self)
+  claim every each: Slot {
+    @request_count_in(each) == (old self).request_count_in(each)
+      and every page: Page { @request_in(each, page) == (old self).request_in(each, page) }
+  }
+
+  if @regions.get(@borrower) is not none {
+    @spare_room.take_from(edit @regions.at(@borrower).requests)
+  }
+
+  @spare_room.give_to(edit @regions.at(region).requests)
+  @borrower = region
 }
 
 fn Books.open_request(edit self, region: Slot, tile: Page, stage: Stage, urgency: Urgency) -> Slot {

@@ -81,7 +81,7 @@ pub fn PageTable.fill(edit self, first: Page, offered: [Entry]) -> List<Entry> {
   left_over
 }
 
-pub fn PageTable.remove(edit self, page: Page) -> Entry? {
+pub inline fn PageTable.remove(edit self, page: Page) -> Entry? {
   claim never panics
   claim result == (old self).get(page) and @get(page) is none and @changed_only(old self, page)
   claim @entries.size == (old @entries).size - if result is none { 0 } else { 1 }
@@ -96,6 +96,38 @@ pub fn PageTable.remove(edit self, page: Page) -> Entry? {
   }
 
   removed
+}
+
+// An empty table may still have room for a few entries. This collects that room, for other tables
+// to use.
+pub type SpareRoom<Entry: Equal + Copy + Owned> { spares: List<PageTable<Entry>> }
+  claim every spare in @spares { spare.entries.is_empty() }
+
+// These take under 200 KB.
+const max_spares = 1024
+
+pub fn SpareRoom.new() -> SpareRoom<Entry> { SpareRoom { spares: [] } }
+
+// Takes a table's room, if it's empty.
+pub fn SpareRoom.take_from(edit self, edit owner: PageTable<Entry>) {
+  claim never panics
+  claim owner.has_same_entries(old owner)
+
+  if not owner.entries.is_empty() { return }
+  spare = replace(edit owner, PageTable.new())
+  if @spares.size < max_spares { @spares.push(spare) }
+}
+
+// Gives a table some room, if it's empty and there's any to spare.
+pub fn SpareRoom.give_to(edit self, edit owner: PageTable<Entry>) {
+  claim never panics
+  claim owner.has_same_entries(old owner)
+
+  if owner.entries.is_empty() and @spares.pop() is some(spare) { owner = spare }
+}
+
+pub spec fn PageTable.has_same_entries(self, before: PageTable<Entry>) -> Bool {
+  @entries.size == before.entries.size and every page: Page { @get(page) == before.get(page) }
 }
 
 pub spec fn PageTable.has_gap(self, start: Page, end: Page) -> Bool {

@@ -50,9 +50,17 @@ test "the room for one call's reading ahead is kept for the next, and a larger b
   expect footprint(s.kernel) <= before + 1000
 }
 
-test "ordinary paging allocates nothing once it has started" {
+test "ordinary paging allocates nothing once it has started, however many regions there are" {
   var s = Scene.new()
-  pages = [100, 200]
+  for page in 0..each(0, 5000) {
+    _ = s.kernel.add_region(Extent { space: 1, start: page, end: page + 1 }, s.decoder)
+  }
+
+  pages = [1000, 2000]
+  for start in pages {
+    _ = s.kernel.add_region(Extent { space: 0, start, end: start + 1 }, s.decoder)
+  }
+
   for page in pages { pass_through(edit s, [s.ann], page, :withdrawn) }
   allocated = sim.bytes_allocated(
     () => for page in pages {
