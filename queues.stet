@@ -59,6 +59,19 @@ pub fn Links.top_urgency(self, queue: Queue) -> Urgency {
   if queue.first is some(first) { @links[first].urgency } else { 0 }
 }
 
+// Makes room for a slot now, so that pushing it never has to.
+pub fn Links.make_room(edit self, slot: Slot) {
+  claim never panics
+  claim every each: Slot {
+    @home(each) == (old self).home(each) and @urgency_of(each) == (old self).urgency_of(each)
+  }
+
+  claim every name: Name { @first(name) == (old self).first(name) }
+
+  unused = Link { previous: none, next: none, other_end: 0, urgency: 0, arrival: @next_arrival }
+  if slot >= @links.size { @links.grow_to(Int(slot) + 1, unused) }
+}
+
 // Puts a slot behind every member that's at least as urgent.
 pub fn Links.push(
   edit self,

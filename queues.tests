@@ -52,3 +52,11 @@ test "a queue agrees with a list that's sorted after each step" (steps: List<Ste
     expect links.members(queue) == model
   }
 }
+
+test "making room for a slot leaves the queues as they were" {
+  var links = Links<Int>.new(), queue = Queue.new()
+  links.push(edit queue, proof_only(0), 3, 5)
+  links.make_room(each(Slot(0), 3, 4, 100))
+  links.push(edit queue, proof_only(0), 4, 5)
+  expect links.members(queue) == [(3, 5), (4, 5)]
+}
