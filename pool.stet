@@ -106,14 +106,6 @@ pub fn Pool.free_slots(edit self) {
   self = Pool { cells: [], vacant: [], next_serial: @next_serial }
 }
 
-// Frees the room that it has for more slots.
-pub fn Pool.shrink_to_fit(edit self) {
-  claim identical(self, old self)
-
-  @cells.shrink_to_fit()
-  @vacant.shrink_to_fit()
-}
-
 pub spec fn Pool.record_count(self) -> Int { @cells.count(cell => cell.record is not none) }
 
 // The id of the record that's in a slot.

@@ -265,13 +265,6 @@ pub fn Links.change_urgency(edit self, edit queue: Queue, slot: Slot, urgency: U
 
 pub fn Links.urgency(self, slot: Slot) -> Urgency { @links[slot].urgency }
 
-// Frees the room that it has for more slots.
-pub fn Links.shrink_to_fit(edit self) {
-  claim identical(self, old self)
-
-  @links.shrink_to_fit()
-}
-
 fn Links.if_in_run(self, neighbor: Slot?, urgency: Urgency) -> Slot? {
   slot = try neighbor
   if @links[slot].urgency == urgency { slot } else { none }

@@ -37,17 +37,14 @@ test "canceling gives back the memory that a region used for reading ahead" {
   expect footprints[2] <= footprints[0] + 2000
 }
 
-test "the room for one call's reading ahead is kept for the next, and a larger burst's isn't" {
+test "a burst of reading ahead leaves little behind, and a larger one leaves nothing" {
   var s = Scene.new()
   region = s.kernel.add_region(Extent { space: 1, start: 0, end: 1 << 22 }, s.decoder)
   before = footprint(s.kernel)
-  _ = s.kernel.read_ahead(region, 0, 65_536)
-  expect s.kernel.cancel_read_ahead(region) == 65_536
-  expect before + 65_536 < footprint(s.kernel) <= before + 5_000_000
-
-  for start in [0, 65_536] { _ = s.kernel.read_ahead(region, start, start + 65_536) }
-  expect s.kernel.cancel_read_ahead(region) == 131_072
-  expect footprint(s.kernel) <= before + 1000
+  (count, allowed) = each((65_536, 2_000_000), (131_072, 1000))
+  for start in 0..count by 65_536 { _ = s.kernel.read_ahead(region, start, start + 65_536) }
+  expect s.kernel.cancel_read_ahead(region) == count
+  expect footprint(s.kernel) <= before + allowed
 }
 
 test "ordinary paging allocates nothing once it has started, however many regions there are" {
