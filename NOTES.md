@@ -15,6 +15,8 @@
 9. A handover never releases a page or changes its frame.
 10. Once a region has been handed over, no answer to one of its requests that was received before then installs a page or wakes a thread.
 11. Reading ahead never panics over its range, and asks for just what the part of the range inside the region would.
+12. When no request is outstanding, the memory kept for requests doesn't grow with how many there have been. It's at most 5 MB.
+13. Giving memory back changes no result or event. An answer that's outdated stays outdated.
 
 ## Other rules
 - A region has one helper, which can be any thread.

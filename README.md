@@ -160,9 +160,14 @@ Calls append events to the list that you pass. Act on them after each call, and 
 | `:released(space, page, frame)` | Unmap the page and free its frame. Its region is gone. |
 | `:urgency_changed(thread, urgency)` | Move the thread in your run queue. |
 
-## Speed
-Memory follows the pages in use, and not a region's size. Tables grow on the heap as they're needed, and a region's shrinks again as its pages go. Those of threads, regions and requests keep room for the most that there have been at once.
+## Memory
+Memory follows the pages in use, and not a region's size. Tables grow on the heap as they're needed, and a region's shrinks again as its pages go. Those of threads and regions keep room for the most that there have been at once.
 
+Whenever no request is outstanding, the dispatcher keeps at most 5 MB for requests, however many there have been and however the last one ended. You make no call for this. But while even one is outstanding, the room for the most that there have been at once may stay, at about 56 bytes each.
+
+Stet's runtime holds on to some of what's freed until your program waits. After a burst of 4 million requests, a process had 35 MB while it stayed busy, and was back to 1.3 MB after a wait of 2 s.
+
+## Speed
 These times are from [bench/main.stet](bench/main.stet), on one core of a virtual machine. They are the best of several runs, and a single run can take up to twice as long.
 
 | Load | Time for each |
@@ -195,6 +200,7 @@ These hold after any sequence of calls, so long as none panics. The claims are o
 - **Frames.** An accepted answer puts each frame in its own page if that's missing, and otherwise returns it as spare, once and in page order. It never changes a present page's frame. The one frame of a `supply` is never spare. `fault` and `frame_at` give a page's frame until `evict` returns it, or its region goes and one `:released` event reports it. Nothing else changes a page's frame.
 - **Events.** A call keeps the events that are already in the list, and adds none but those above.
 - **Regions and ids.** `add_region` succeeds exactly when its helper exists and its extent is neither empty nor overlaps another. A region keeps its tile size, even when it's replaced. `region_at` finds the one region that has a page. An id is never reused.
+- **Room for requests.** With none outstanding, the table of requests has at most 4,096 slots. Freeing the rest breaks none of these rules, so a late answer stays outdated.
 - **Failures.** A call that fails leaves the dispatcher and the events as they were, and a `Misuse` says what was really wrong.
 - **Ending.** Every call ends, including each walk down a chain, and no link leads to a record that's gone. No call panics, apart from the cases below.
 
@@ -202,7 +208,7 @@ These hold after any sequence of calls, so long as none panics. The claims are o
 - Nothing checks that a frame is free. If a helper supplies one frame for two pages, it's handed back twice, so check a helper's frames before you pass them on.
 - Nothing ties an id to its dispatcher, so one from another dispatcher, or from a copy, may name a different thread or region. A request from there is only accepted if one that's in progress here has the same ids, page and offset.
 - A number that's out of its type's range panics before the call starts. That includes a page below 0 or above 2^56, though not the ends of a range to read ahead.
-- A call panics if memory runs out or a table is full. The tables are meant to have room for about 2^32 each of threads, regions, requests and pages in use in a region, and for 2^63 ids of each kind. That isn't proved, and is only tested up to a million threads, regions and requests, and 4 million pages.
+- A call panics if memory runs out or a table is full. The tables are meant to have room for about 2^32 each of threads, regions, requests and pages in use in a region, and for 2^63 ids of each kind. That isn't proved, and is only tested up to a million threads and regions, and 4 million requests and pages.
 - `add_region` and `replace_region` aren't proved never to panic. They add to a `SortedMap`, whose limit of 2^48 entries can't be reached here, but the prover can't rule it out.
 - The claims of Stet's own `Map`, `List` and `SortedMap` are assumed.
 - Nothing proves that a helper ever answers, or how long a call takes.
@@ -210,7 +216,8 @@ These hold after any sequence of calls, so long as none panics. The claims are o
 ## What's only tested
 - The order among threads or requests of equal urgency, and among requests that read ahead. The queues are proved to keep equals in order of arrival, but when the dispatcher sends one to the back is only tested.
 - That a handover queues requests lowest page first, behind their equals, and leaves their waiters in order.
-- That memory follows the pages in use.
+- That memory follows the pages in use, and that all that's kept for requests fits in 5 MB.
+- That giving memory back changes no order among equals, and that ordinary paging has no need to allocate room for its requests.
 - That `:overlaps` names the lowest of the regions in the way, and the text of a `:circle` failure.
 
-Examples test those, and the proved rules too. So do random runs of many threads, which are compared with a plain model after every call. They use both small and huge page numbers, tiles of up to three pages, frames of all 64 bits, and event lists that haven't been cleared. A script runs the benchmark's loads at full size.
+Examples test those, and the proved rules too. So do random runs of many threads, which are compared with a plain model after every call. They use both small and huge page numbers, tiles of up to three pages, frames of all 64 bits, and event lists that haven't been cleared. One script runs the benchmark's loads at full size, and another measures the heap after bursts of up to 4 million requests.
