@@ -1,7 +1,7 @@
 # Notes
 
 ## Open questions
-1. What should a handover do if the new helper is itself waiting on the region, directly or through other helpers? The ticket allows any parked helper, but this one would wait in a circle, which rule 3 forbids. So the handover fails with `FaultError.circle`, and changes nothing. The other way to keep rule 3 would be to fail the wait that's in the way, but the ticket says that waiters stay parked.
+None.
 
 ## What must always hold
 1. However many threads fault on a tile, its helper has exactly one request outstanding for it. However often a tile is read ahead, it never has two.
@@ -9,7 +9,7 @@
 3. Helpers never wait on each other in a circle. The fault or handover that would complete one fails at once, changes nothing and names the circle, and no other is blamed for one.
 4. No thread is forgotten. A parked thread waits on a request that can still be answered, and hears exactly once how its wait ended.
 5. A helper is as urgent as the most urgent thread that waits on it, directly or through other helpers, and keeps nothing that it borrowed once that wait ends.
-6. No frame is lost or handed back twice.
+6. No frame is lost, and each is handed back once for each page that it was supplied for.
 7. An answer never changes a present page's frame. Each frame of an accepted answer is either installed or reported spare, exactly once.
 8. Reading ahead never parks a thread or changes an urgency. A helper never receives it before a request that a thread waits on.
 9. A handover never releases a page or changes its frame.
@@ -34,4 +34,4 @@
 - A thread that's removed while it's parked gets no event, which is the one exception to rule 4.
 - A region stays until it or its helper is removed, even if its address space has no threads left.
 - A new region may not overlap another, and a region can't be split or resized.
-- Frames are opaque. The dispatcher doesn't check whether one is supplied for two pages, even in one answer, and would then hand it back once for each.
+- Frames are opaque. One may rightly serve several pages, even in one answer, so the dispatcher doesn't check them.

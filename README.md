@@ -160,6 +160,15 @@ Calls append events to the list that you pass. Act on them after each call, and 
 | `:released(space, page, frame)` | Unmap the page and free its frame. Its region is gone. |
 | `:urgency_changed(thread, urgency)` | Move the thread in your run queue. |
 
+## What to watch for
+- A region outlives its space's threads. Remove it before you use that space's number again, or the next process gets its pages.
+- After you roll back to a copy of the dispatcher, discard the helpers' work. An answer from before the rollback can match a new request, and be accepted for it.
+- An answer fills a page that was evicted while it was being decoded. That's only safe if the page's contents haven't changed.
+- An interrupt doesn't resend a request that its helper lost, and the next fault just joins it again. To cure that, hand the region to another helper (and back, if you like), or replace it, which also releases its pages.
+- Urgent faults can starve the rest, since a helper always receives its most urgent request first.
+- A tile that was read ahead isn't asked for again by itself, once it's refused, or withdrawn when its last waiter leaves. That takes a new fault, or reading it ahead again.
+- The times below are averages. One round trip took up to 39 ms as a region grew to 4 million pages.
+
 ## Memory
 Memory follows the pages in use, and not a region's size. Tables grow on the heap as they're needed, and a region's shrinks again as its pages go. Those of threads and regions keep room for the most that there have been at once.
 
@@ -205,7 +214,7 @@ These hold after any sequence of calls, so long as none panics. The claims are o
 - **Ending.** Every call ends, including each walk down a chain, and no link leads to a record that's gone. No call panics, apart from the cases below.
 
 ### Where the proofs stop
-- Nothing checks that a frame is free. If a helper supplies one frame for two pages, it's handed back twice, so check a helper's frames before you pass them on.
+- Nothing checks that a frame is free, since one may rightly serve several pages. It's handed back once for each page that it was supplied for, so count a shared frame's uses before you free it.
 - Nothing ties an id to its dispatcher, so one from another dispatcher, or from a copy, may name a different thread or region. A request from there is only accepted if one that's in progress here has the same ids, page and offset.
 - A number that's out of its type's range panics before the call starts. That includes a page below 0 or above 2^56, though not the ends of a range to read ahead.
 - A call panics if memory runs out or a table is full. The tables are meant to have room for about 2^32 each of threads, regions, requests and pages in use in a region, and for 2^63 ids of each kind. That isn't proved, and is only tested up to a million threads and regions, and 4 million requests and pages.
