@@ -1,7 +1,7 @@
 import ./scene { Scene }
 
 test "an interrupted thread takes back its urgency, and the others keep waiting" {
-  var s = Scene.new()
+  var s = Scene.among_equals()
   s.set_urgency(s.ann, 9)
   request = s.ask(s.ann, 107)
   _ = s.fault(s.bob, 107)
@@ -15,7 +15,7 @@ test "an interrupted thread takes back its urgency, and the others keep waiting"
 }
 
 test "a request that nobody wants is withdrawn from the inbox" {
-  var s = Scene.new()
+  var s = Scene.among_equals()
   _ = s.fault(s.ann, 107)
   s.kernel.interrupt(s.ann, edit s.events)
   expect s.kernel.receive(s.decoder) is none
@@ -23,7 +23,7 @@ test "a request that nobody wants is withdrawn from the inbox" {
 }
 
 test "a request that's in progress outlives its waiters" {
-  var s = Scene.new()
+  var s = Scene.among_equals()
   request = s.ask(s.ann, 107)
   s.kernel.remove_thread(s.ann, edit s.events)
   newcomer = s.kernel.add_thread(0, 0)
@@ -34,15 +34,16 @@ test "a request that's in progress outlives its waiters" {
 }
 
 test "removing a helper from the middle of a chain frees both sides" {
-  var s = Scene.new()
+  var s = Scene.among_equals()
+  _ = s.serve(s.deputy, 0, 200, 300)
   s.set_urgency(s.ann, 9)
   outer = s.ask(s.ann, 107)
   inner = s.ask(s.decoder, 203)
   s.events.clear()
 
   s.kernel.remove_thread(s.decoder, edit s.events)
-  expect s.take_events() == [:urgency_changed(s.disk, 0), :failed(s.ann, :helper_removed)]
+  expect s.take_events() == [:urgency_changed(s.deputy, 0), :failed(s.ann, :helper_removed)]
   expect s.kernel.region_at(0, 107) is none
   expect s.kernel.supply(s.decoder, outer, 55, edit s.events) == :outdated
-  expect s.kernel.supply(s.disk, inner, 44, edit s.events) == :accepted and s.events == []
+  expect s.kernel.supply(s.deputy, inner, 44, edit s.events) == :accepted and s.events == []
 }

@@ -14,8 +14,8 @@ fn page_in(edit s: Scene, page: Size) {
 }
 
 test "evicting a scan's pages gives back the memory that tracked them" {
-  var s = Scene.new()
-  _ = s.kernel.add_region(Extent { space: 0, start: 1000, end: 1 << 22 }, s.decoder)
+  var s = Scene.among_equals()
+  _ = s.serve(s.decoder, 0, 1000, 1 << 22)
   page_in(edit s, 1000)
   before = footprint(s.kernel)
 
@@ -26,7 +26,7 @@ test "evicting a scan's pages gives back the memory that tracked them" {
 }
 
 test "canceling gives back the memory that a region used for reading ahead" {
-  var s = Scene.new(), footprints = List<Int>()
+  var s = Scene.among_equals(), footprints = List<Int>()
   for space in u32(1)..=3 {
     region = s.kernel.add_region(Extent { space, start: 0, end: 10_000 }, s.decoder)
     _ = s.kernel.read_ahead(region, 0, 10_000)
@@ -38,8 +38,8 @@ test "canceling gives back the memory that a region used for reading ahead" {
 }
 
 test "a burst of reading ahead leaves little behind, and a larger one leaves nothing" {
-  var s = Scene.new()
-  region = s.kernel.add_region(Extent { space: 1, start: 0, end: 1 << 22 }, s.decoder)
+  var s = Scene.among_equals()
+  region = s.serve(s.decoder, 1, 0, 1 << 22)
   before = footprint(s.kernel)
   (count, allowed) = each((65_536, 2_000_000), (131_072, 1000))
   for start in 0..count by 65_536 { _ = s.kernel.read_ahead(region, start, start + 65_536) }
@@ -48,10 +48,8 @@ test "a burst of reading ahead leaves little behind, and a larger one leaves not
 }
 
 test "ordinary paging allocates nothing once it has started, however many regions there are" {
-  var s = Scene.new()
-  for page in 0..each(0, 5000) {
-    _ = s.kernel.add_region(Extent { space: 1, start: page, end: page + 1 }, s.decoder)
-  }
+  var s = Scene.among_equals()
+  for page in 0..each(0, 5000) { _ = s.serve(s.decoder, 1, page, page + 1) }
 
   pages = [1000, 2000]
   for start in pages {
@@ -95,12 +93,12 @@ fn pass_through(edit s: Scene, crowd: [ThreadId], first_page: Size, fate: Fate) 
 }
 
 test "memory follows the pages in use, however the others went" (bursts: List<Burst>) {
-  var s = Scene.new()
+  var s = Scene.among_equals()
   crowd = List.filled_by(255, _ => s.kernel.add_thread(0, 0))
 
   // The room for this few requests is shared by all regions, and is kept, so it's counted from the
   // start.
-  warm_up = s.kernel.add_region(Extent { space: 0, start: 1000, end: 2000 }, s.decoder)
+  warm_up = s.serve(s.decoder, 0, 1000, 2000)
   pass_through(edit s, crowd, 1000, :refused)
   s.kernel.remove_region(warm_up, edit s.events)
 

@@ -1,21 +1,22 @@
 import pagefault { Extent, FaultError, ReadAhead, Wait }
-import ./tiled_scene { TiledScene }
+import ./scene { Scene }
 
 test "reading ahead asks once for each tile that has a missing page, and is received last" {
-  var s = TiledScene.new()
+  var s = Scene.new(start: 100, end: 110, tile_size: 4)
+  zoe = s.kernel.add_thread(1, 0)
   expect s.kernel.read_ahead(s.scan, 103, 501) == ReadAhead { count: 3, helper: s.decoder }
   expect s.kernel.read_ahead(s.scan, 103, 501).count == 0
   expect s.kernel.request_count() == 3 and s.kernel.urgency(s.decoder) == 1
-  expect s.fault(s.zoe, 109) == :joined(s.decoder)
-  _ = s.receive(108, 2)
-  first = s.receive(100, 4)
-  second = s.receive(104, 4)
+  expect s.fault(zoe, 109) == :joined(s.decoder)
+  _ = s.receive(s.decoder, 108, 2)
+  first = s.receive(s.decoder, 100, 4)
+  second = s.receive(s.decoder, 104, 4)
 
   expect s.kernel.refuse(s.decoder, first, edit s.events) == :accepted
-  expect s.supply(second, [40, 41, 42, 43]) == :accepted([])
+  expect s.supply(s.decoder, second, [40, 41, 42, 43]) == :accepted([])
   expect s.events == []
   expect s.kernel.read_ahead(s.scan, 100, 110).count == 1
-  _ = s.receive(100, 4)
+  _ = s.receive(s.decoder, 100, 4)
 
   // The missing page needn't be in the range.
   _ = s.kernel.evict(1, 107)
@@ -23,28 +24,29 @@ test "reading ahead asks once for each tile that has a missing page, and is rece
 }
 
 test "a range that's empty, backward or outside the region asks for nothing" {
-  var s = TiledScene.new()
+  var s = Scene.new(start: 100, end: 110, tile_size: 4)
   (start, end) = each((105, 105), (106, 105), (0, 100), (110, 1 << 56))
   expect s.kernel.read_ahead(s.scan, start, end) == ReadAhead { count: 0, helper: s.decoder }
   expect s.kernel.read_ahead(s.scan, 0, 1 << 56).count == 3
 }
 
 test "reading ahead goes oldest first, and one that's joined queues as a new request" {
-  var s = TiledScene.new()
+  var s = Scene.new(start: 100, end: 110, tile_size: 4)
+  zoe = s.kernel.add_thread(1, 0)
   late = s.kernel.add_thread(1, 0)
-  other = s.kernel.add_region(Extent { space: 1, start: 0, end: 10 }, s.decoder)
+  other = s.serve(s.decoder, 1, 0, 10)
   _ = s.kernel.read_ahead(s.scan, 104, 110)
   _ = s.kernel.read_ahead(other, 3, 4)
   _ = s.kernel.read_ahead(s.scan, 100, 110)
-  expect s.fault(s.zoe, 7) == :asked(s.decoder)
+  expect s.fault(zoe, 7) == :asked(s.decoder)
   expect s.fault(late, 105) == :joined(s.decoder)
   for (page, page_count) in [(7, 1), (104, 4), (108, 2), (3, 1), (100, 4)] {
-    _ = s.receive(page, page_count)
+    _ = s.receive(s.decoder, page, page_count)
   }
 }
 
 test "a parked helper can be asked ahead, and a fault that fails with a circle joins nothing" {
-  var s = TiledScene.new()
+  var s = Scene.new(start: 100, end: 110, tile_size: 4)
   anns = s.kernel.add_region(Extent { space: 2, start: 0, end: 8 }, s.ann, tile_size: 4)
   _ = s.fault(s.ann, 106)
   expect s.kernel.read_ahead(anns, 0, 8) == ReadAhead { count: 2, helper: s.ann }
@@ -60,9 +62,9 @@ test "a parked helper can be asked ahead, and a fault that fails with a circle j
 }
 
 test "canceling leaves the requests that have been received or joined" {
-  var s = TiledScene.new()
+  var s = Scene.new(start: 100, end: 110, tile_size: 4)
   _ = s.kernel.read_ahead(s.scan, 100, 110)
-  request = s.receive(100, 4)
+  request = s.receive(s.decoder, 100, 4)
   expect s.fault(s.ann, 105) == :joined(s.decoder)
   expect s.kernel.urgency(s.decoder) == 5
   expect s.kernel.cancel_read_ahead(s.scan) == 1
@@ -72,38 +74,38 @@ test "canceling leaves the requests that have been received or joined" {
   s.kernel.interrupt(s.ann, edit s.events)
   expect s.kernel.request_count() == 1 and s.kernel.urgency(s.decoder) == 1
   expect s.kernel.receive(s.decoder) is none
-  expect s.supply(request, [40, 41, 42, 43]) == :accepted([])
+  expect s.supply(s.decoder, request, [40, 41, 42, 43]) == :accepted([])
 }
 
 test "canceling leaves the helper's other regions alone" {
-  var s = TiledScene.new()
-  other = s.kernel.add_region(Extent { space: 3, start: 100, end: 110 }, s.decoder)
+  var s = Scene.new(start: 100, end: 110, tile_size: 4)
+  other = s.serve(s.decoder, 3, 100, 110)
   _ = s.kernel.read_ahead(s.scan, 100, 110)
   _ = s.kernel.read_ahead(other, 100, 110)
   expect s.kernel.cancel_read_ahead(s.scan) == 3
   expect s.kernel.cancel_read_ahead(s.scan) == 0
   expect s.kernel.request_count() == 10
-  _ = s.receive(100, 1)
+  _ = s.receive(s.decoder, 100, 1)
 }
 
 test "reading ahead ends with its region" {
-  var s = TiledScene.new()
+  var s = Scene.new(start: 100, end: 110, tile_size: 4)
   _ = s.kernel.read_ahead(s.scan, 100, 110)
-  request = s.receive(100, 4)
+  request = s.receive(s.decoder, 100, 4)
   match each(0..3) {
     0 => s.kernel.remove_region(s.scan, edit s.events)
     1 => _ = s.kernel.replace_region(s.scan, s.decoder, edit s.events)
     else => s.kernel.remove_thread(s.decoder, edit s.events)
   }
 
-  expect s.supply(request, [40, 41, 42, 43]) == :outdated
+  expect s.supply(s.decoder, request, [40, 41, 42, 43]) == :outdated
   expect s.kernel.request_count() == 0 and s.events == []
   expect s.kernel.read_ahead(s.scan, 100, each(100, 110)) fails :unknown_region
   expect s.kernel.cancel_read_ahead(s.scan) fails :unknown_region
 }
 
 test "one call reads at most 65,536 tiles ahead" {
-  var s = TiledScene.new()
+  var s = Scene.new(start: 100, end: 110, tile_size: 4)
   vast = s.kernel.add_region(Extent { space: 3, start: 0, end: 1 << 56 }, s.decoder, 4096)
   expect s.kernel.read_ahead(vast, 0, (1 << 28) + 1) fails :too_many_tiles
   expect s.kernel.read_ahead(vast, 4095, (1 << 28) + 1) fails :too_many_tiles
@@ -116,19 +118,19 @@ test "one call reads at most 65,536 tiles ahead" {
 
   reader = s.kernel.add_thread(3, 0)
   _ = s.fault(reader, (1 << 56) - 1)
-  _ = s.receive((1 << 56) - 4096, 4096)
-  _ = s.receive(0, 4096)
+  _ = s.receive(s.decoder, (1 << 56) - 4096, 4096)
+  _ = s.receive(s.decoder, 0, 4096)
 }
 
-fn answer_all(edit s: TiledScene) {
+fn answer_all(edit s: Scene) {
   while s.kernel.receive(s.decoder) is some(request) {
     frames = List.filled_by(request.page_count, i => u64(request.page + i))
-    expect s.supply(request, frames) == :accepted([])
+    expect s.supply(s.decoder, request, frames) == :accepted([])
   }
 }
 
 // Has Ann touch some pages in order, and counts the times that she's parked.
-fn count_parks(edit s: TiledScene, start: Size, end: Size) -> Int {
+fn count_parks(edit s: Scene, start: Size, end: Size) -> Int {
   var parks = 0
   for page in start..end {
     if s.fault(s.ann, page) != :present(u64(page)) { parks += 1 }
@@ -139,7 +141,7 @@ fn count_parks(edit s: TiledScene, start: Size, end: Size) -> Int {
 }
 
 test "a screenful of 128 tiles parks its reader 128 times, or never if it's read ahead" {
-  var s = TiledScene.new()
+  var s = Scene.new(start: 100, end: 110, tile_size: 4)
   large = s.kernel.add_region(Extent { space: 1, start: 1000, end: 17_384 }, s.decoder, 64)
   expect count_parks(edit s, 1000, 9192) == 128
   expect s.kernel.read_ahead(large, 9192, 17_384).count == 128

@@ -1,8 +1,8 @@
 import pagefault { Event }
-import ./scene { Scene, scan_extent }
+import ./scene { Scene }
 
 test "removing a region releases its frames, fails its waiters and takes back their urgency" {
-  var s = Scene.new()
+  var s = Scene.among_equals()
   s.set_urgency(s.bob, 5)
   done = s.ask(s.ann, 101)
   _ = s.kernel.supply(s.decoder, done, 55, edit s.events)
@@ -24,7 +24,7 @@ test "removing a region releases its frames, fails its waiters and takes back th
 }
 
 test "a late answer installs nothing, though the same helper is asked for the same page again" {
-  var s = Scene.new()
+  var s = Scene.among_equals()
   late = s.ask(s.ann, 107)
   if each(true, false) {
     _ = s.kernel.replace_region(s.scan, s.decoder, edit s.events)
@@ -32,7 +32,7 @@ test "a late answer installs nothing, though the same helper is asked for the sa
   } else {
     s.kernel.remove_region(s.scan, edit s.events)
     expect s.kernel.supply(s.decoder, late, 55, edit s.events) == :outdated
-    _ = s.kernel.add_region(scan_extent, s.decoder)
+    _ = s.serve(s.decoder, 0, 100, 200)
     expect s.take_events() == [:failed(s.ann, :region_removed)]
   }
 
@@ -45,7 +45,7 @@ test "a late answer installs nothing, though the same helper is asked for the sa
 }
 
 test "a replacement starts empty, and can have another helper" {
-  var s = Scene.new()
+  var s = Scene.among_equals()
   request = s.ask(s.ann, 107)
   _ = s.kernel.supply(s.decoder, request, 55, edit s.events)
   s.events.clear()
@@ -58,7 +58,7 @@ test "a replacement starts empty, and can have another helper" {
 type Loss = removed | replaced | helper_removed
 
 test "one request's waiters are told most urgent first, however their region goes" {
-  var s = Scene.new()
+  var s = Scene.among_equals()
   late = s.kernel.add_thread(0, 0)
   s.set_urgency(s.bob, 5)
   s.set_urgency(s.decoder, 5)
@@ -72,7 +72,7 @@ test "one request's waiters are told most urgent first, however their region goe
       expect s.events == order.map(thread => Event.failed(thread, :region_removed))
     }
     :replaced => {
-      _ = s.kernel.replace_region(s.scan, s.disk, edit s.events)
+      _ = s.kernel.replace_region(s.scan, s.deputy, edit s.events)
       expect s.events == order.map(thread => Event.retry(thread))
     }
     :helper_removed => {
@@ -83,7 +83,7 @@ test "one request's waiters are told most urgent first, however their region goe
 }
 
 test "a wakeup that the caller hasn't read yet is kept by later calls" {
-  var s = Scene.new()
+  var s = Scene.among_equals()
   request = s.ask(s.ann, 107)
   _ = s.kernel.supply(s.decoder, request, 55, edit s.events)
   s.kernel.remove_region(s.scan, edit s.events)

@@ -3,7 +3,7 @@
 import ./scene { Scene }
 
 test "an answer to another dispatcher's request installs nothing" {
-  var s = Scene.new(), other = Scene.new()
+  var s = Scene.among_equals(), other = Scene.among_equals()
   stray = other.ask(other.ann, 107)
   own = s.ask(s.ann, 155)
 
@@ -14,13 +14,14 @@ test "an answer to another dispatcher's request installs nothing" {
 }
 
 test "nor does an answer from before the dispatcher was rolled back to a copy" {
-  var s = Scene.new()
+  var s = Scene.among_equals()
+  _ = s.serve(s.deputy, 0, 200, 300)
   saved = copy s.kernel
   stray = s.ask(s.ann, 107)
   s.kernel = saved
 
   // The request that now has its id may even be for the same page, but it hasn't been received.
-  (page, helper) = each((107, s.decoder), (155, s.decoder), (203, s.disk))
+  (page, helper) = each((107, s.decoder), (155, s.decoder), (203, s.deputy))
   _ = s.fault(s.bob, page)
   expect s.kernel.supply(helper, stray, 55, edit s.events) == :outdated
   expect s.events == [] and s.kernel.receive(helper)?.page == page

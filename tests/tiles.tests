@@ -1,37 +1,37 @@
 import pagefault { Extent, TileSize }
-import ./tiled_scene { TiledScene }
+import ./scene { Scene }
 
 test "threads that fault on one tile share a request, and each wakes with its own page's frame" {
-  var s = TiledScene.new()
+  var s = Scene.new(start: 100, end: 110, tile_size: 4)
   expect s.fault(s.ann, 106) == :asked(s.decoder)
   expect s.fault(s.bob, 104) == :joined(s.decoder)
   expect s.kernel.request_count() == 1 and s.kernel.urgency(s.decoder) == 9
   expect s.kernel.chain(s.ann).map(wait => wait.page) == [106]
-  request = s.receive(104, 4)
+  request = s.receive(s.decoder, 104, 4)
   expect request.offset == 4
 
   s.events.clear()
-  expect s.supply(request, [40, 41, 42, 43]) == :accepted([])
+  expect s.supply(s.decoder, request, [40, 41, 42, 43]) == :accepted([])
   expect s.events == [:woke(s.bob, 40), :woke(s.ann, 42), :urgency_changed(s.decoder, 1)]
   expect s.kernel.frame_at(1, 107) == 43
   expect s.kernel.frame_at(1, 103) is none and s.kernel.frame_at(1, 108) is none
 }
 
 test "an answer fills the pages that are missing by then, and its other frames are spare" {
-  var s = TiledScene.new()
+  var s = Scene.new(start: 100, end: 110, tile_size: 4)
   _ = s.fault(s.ann, 106)
   _ = s.fault(s.bob, 104)
-  first = s.receive(104, 4)
-  _ = s.supply(first, [40, 41, 42, 43])
+  first = s.receive(s.decoder, 104, 4)
+  _ = s.supply(s.decoder, first, [40, 41, 42, 43])
 
   expect s.kernel.evict(1, 105) == 41
   expect s.fault(s.ann, 105) == :asked(s.decoder)
-  second = s.receive(104, 4)
+  second = s.receive(s.decoder, 104, 4)
   expect s.fault(s.bob, 104) == :present(40)
   expect s.kernel.evict(1, 107) == 43
 
   s.events.clear()
-  expect s.supply(second, [50, 51, 52, 53]) == :accepted([50, 52])
+  expect s.supply(s.decoder, second, [50, 51, 52, 53]) == :accepted([50, 52])
   expect s.take_events() == [:woke(s.ann, 51), :urgency_changed(s.decoder, 1)]
 
   s.kernel.remove_region(s.scan, edit s.events)
@@ -40,28 +40,28 @@ test "an answer fills the pages that are missing by then, and its other frames a
 }
 
 test "a wrong number of frames is a misuse, but only once the other checks pass" {
-  var s = TiledScene.new()
+  var s = Scene.new(start: 100, end: 110, tile_size: 4)
   _ = s.fault(s.ann, 109)
-  request = s.receive(108, 2)
+  request = s.receive(s.decoder, 108, 2)
   expect request.offset == 8
 
   s.events.clear()
-  expect s.supply(request, []) fails :wrong_frame_count
-  expect s.supply(request, [40]) fails :wrong_frame_count
+  expect s.supply(s.decoder, request, []) fails :wrong_frame_count
+  expect s.supply(s.decoder, request, [40]) fails :wrong_frame_count
   expect s.kernel.supply(s.decoder, request, 40, edit s.events) fails :wrong_frame_count
-  expect s.supply(request, [40, 41, 42, 43]) fails :wrong_frame_count
+  expect s.supply(s.decoder, request, [40, 41, 42, 43]) fails :wrong_frame_count
   expect s.kernel.supply_tile(s.bob, request, [40, 41, 42, 43], edit s.events) fails :not_the_helper
   expect s.events == [] and s.kernel.chain(s.ann).size == 1
 
   _ = s.kernel.replace_region(s.scan, s.decoder, edit s.events)
   expect s.take_events() == [:retry(s.ann), :urgency_changed(s.decoder, 1)]
-  expect s.supply(request, [40, 41]) == :outdated
-  expect s.supply(request, [40, 41, 42, 43]) == :outdated
+  expect s.supply(s.decoder, request, [40, 41]) == :outdated
+  expect s.supply(s.decoder, request, [40, 41, 42, 43]) == :outdated
   expect s.events == []
 
   // The replacement has the same tiles.
   expect s.fault(s.ann, 109) == :asked(s.decoder)
-  _ = s.receive(108, 2)
+  _ = s.receive(s.decoder, 108, 2)
 }
 
 test "a tile has from 1 to 4,096 pages" {
@@ -70,11 +70,11 @@ test "a tile has from 1 to 4,096 pages" {
 }
 
 test "the largest tile can end at the last page" {
-  var s = TiledScene.new()
+  var s = Scene.new(start: 100, end: 110, tile_size: 4)
   reader = s.kernel.add_thread(3, 0)
   _ = s.kernel.add_region(Extent { space: 3, start: 0, end: 1 << 56 }, s.decoder, tile_size: 4096)
   _ = s.fault(reader, (1 << 56) - 1)
-  request = s.receive((1 << 56) - 4096, 4096)
-  expect s.supply(request, List.filled_by(4096, i => u64(i))) == :accepted([])
+  request = s.receive(s.decoder, (1 << 56) - 4096, 4096)
+  expect s.supply(s.decoder, request, List.filled_by(4096, i => u64(i))) == :accepted([])
   expect s.events == [:woke(reader, 4095)]
 }

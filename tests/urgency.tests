@@ -2,7 +2,7 @@ import ./scene { Scene }
 
 // Ann has urgency 9 and Bob has 5. The helpers have none of their own.
 fn urgent_scene() -> Scene {
-  var s = Scene.new()
+  var s = Scene.among_equals()
   s.set_urgency(s.ann, 9)
   s.set_urgency(s.bob, 5)
   s.events.clear()
@@ -23,14 +23,15 @@ test "a helper borrows from its most urgent waiter, until that one is answered" 
 
 test "urgency passes down a chain, and follows a parked thread's changes" {
   var s = urgent_scene()
+  _ = s.serve(s.deputy, 0, 200, 300)
   _ = s.ask(s.decoder, 203)
   _ = s.fault(s.ann, 107)
-  expect s.take_events() == [:urgency_changed(s.decoder, 9), :urgency_changed(s.disk, 9)]
+  expect s.take_events() == [:urgency_changed(s.decoder, 9), :urgency_changed(s.deputy, 9)]
 
-  s.set_urgency(s.disk, 4)
+  s.set_urgency(s.deputy, 4)
   expect s.take_events() == []
   s.set_urgency(s.ann, 2)
-  expect [s.ann, s.decoder, s.disk].map(thread => s.kernel.urgency(thread)) == [2, 2, 4]
+  expect [s.ann, s.decoder, s.deputy].map(thread => s.kernel.urgency(thread)) == [2, 2, 4]
 }
 
 test "an urgent thread that joins a request moves it up the inbox, and wakes first" {
@@ -48,7 +49,7 @@ test "an urgent thread that joins a request moves it up the inbox, and wakes fir
 }
 
 test "equals wake in the order that they faulted, and a change of urgency starts the wait again" {
-  var s = Scene.new()
+  var s = Scene.among_equals()
   first = s.kernel.add_thread(0, 5)
   second = s.kernel.add_thread(0, 5)
   request = s.ask(second, 107)
