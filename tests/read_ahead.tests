@@ -1,5 +1,5 @@
-import pagefault { Extent, FaultError, ReadAhead, Wait }
-import ./scene { Scene }
+import pagefault { Extent, FaultError, Page, ReadAhead, Wait }
+import ./scene { Scene, whole_scan }
 
 test "reading ahead asks once for each tile that has a missing page, and is received last" {
   var s = Scene.new(start: 100, end: 110, tile_size: 4)
@@ -25,9 +25,95 @@ test "reading ahead asks once for each tile that has a missing page, and is rece
 
 test "a range that's empty, backward or outside the region asks for nothing" {
   var s = Scene.new(start: 100, end: 110, tile_size: 4)
-  (start, end) = each((105, 105), (106, 105), (0, 100), (110, 1 << 56))
-  expect s.kernel.read_ahead(s.scan, start, end) == ReadAhead { count: 0, helper: s.decoder }
+  from_zero = s.kernel.add_region(Extent { space: 3, start: 0, end: whole_scan }, s.decoder, 64)
+  (region, start, end) = each(
+    (s.scan, 105, 105),
+    (s.scan, 106, 105),
+    (s.scan, 0, 100),
+    (s.scan, 110, 1 << 56),
+    (from_zero, -500, 0),
+    (from_zero, 5, -4),
+    (from_zero, Int.max_value(), Int.min_value()),
+  )
+
+  expect s.kernel.read_ahead(region, start, end) == ReadAhead { count: 0, helper: s.decoder }
+  expect s.kernel.request_count() == 0
   expect s.kernel.read_ahead(s.scan, 0, 1 << 56).count == 3
+}
+
+test "a viewer can read a margin around a page that's near the top of its scan" {
+  var s = Scene.new(end: whole_scan, tile_size: 64)
+  page = each(128, 127)
+  expect s.kernel.read_ahead(s.scan, page - 128, page + 128).count == 4
+  expect s.receive_all(s.decoder) == [(0, 64), (64, 64), (128, 64), (192, 64)]
+}
+
+test "a range can run past the last page that there is" {
+  var s = Scene.new(end: whole_scan, tile_size: 64)
+  top = 1 << 56
+  last = s.kernel.add_region(Extent { space: 3, start: top - 10, end: top }, s.decoder, 4)
+  expect s.kernel.read_ahead(last, top - 3, top + 101).count == 2
+  expect s.receive_all(s.decoder) == [(top - 6, 4), (top - 2, 2)]
+}
+
+// One end of a range, which may be any number, or close to the region's start.
+type End = anywhere(Int) | near(i8)
+
+fn End.number(self, first_page: Page) -> Int {
+  match self {
+    :anywhere(number) => number
+    :near(distance) => first_page + distance
+  }
+}
+
+type Few = Int where 1 <= it <= 20
+
+test "any range asks for just the tiles that have one of its pages" (
+  from: End,
+  to: End,
+  page_count: Few,
+  tile_size: Few,
+) {
+  var s = Scene.new(end: whole_scan, tile_size: 64)
+  first = each(0, 5, 1 << 32, (1 << 56) - page_count)
+  extent = Extent { space: 3, start: first, end: first + page_count }
+  region = s.kernel.add_region(extent, s.decoder, tile_size)
+  (start, end) = (from.number(first), to.number(first))
+
+  var touched = List<(Int, Int)>()
+  for tile in List.filled_by(page_count, i => first + i).chunks(tile_size) {
+    if tile.any(page => start <= page < end) { touched.push((tile[0], tile.size)) }
+  }
+
+  expect s.kernel.read_ahead(region, start, end).count == touched.size
+  expect s.receive_all(s.decoder) == touched
+}
+
+test "one call reads at most 65,536 tiles ahead" {
+  var s = Scene.new(start: 100, end: 110, tile_size: 4)
+  vast = s.kernel.add_region(Extent { space: 3, start: 0, end: 1 << 56 }, s.decoder, 4096)
+  expect s.kernel.read_ahead(vast, 0, (1 << 28) + 1) fails :too_many_tiles
+  expect s.kernel.read_ahead(vast, 4095, (1 << 28) + 1) fails :too_many_tiles
+  expect s.kernel.read_ahead(vast, 0, 1 << 56) fails :too_many_tiles
+  expect s.kernel.request_count() == 0
+  expect s.kernel.read_ahead(vast, 0, 1 << 28).count == 65_536
+
+  // The limit counts tiles that need no request too.
+  expect s.kernel.read_ahead(vast, 0, (1 << 28) + 1) fails :too_many_tiles
+
+  reader = s.kernel.add_thread(3, 0)
+  _ = s.fault(reader, (1 << 56) - 1)
+  _ = s.receive(s.decoder, (1 << 56) - 4096, 4096)
+  _ = s.receive(s.decoder, 0, 4096)
+}
+
+test "only the region's own tiles count toward the limit on reading ahead" {
+  var s = Scene.new(end: whole_scan, tile_size: 64)
+  expect s.kernel.read_ahead(s.scan, Int.min_value(), Int.max_value()).count == 65_536
+
+  s = Scene.new(end: whole_scan, tile_size: 1)
+  expect s.kernel.read_ahead(s.scan, Int.min_value(), Int.max_value()) fails :too_many_tiles
+  expect s.kernel.request_count() == 0
 }
 
 test "reading ahead goes oldest first, and one that's joined queues as a new request" {
@@ -88,7 +174,7 @@ test "canceling leaves the helper's other regions alone" {
   _ = s.receive(s.decoder, 100, 1)
 }
 
-test "reading ahead ends with its region" {
+test "reading ahead ends with its region, and is then a misuse whatever the range" {
   var s = Scene.new(start: 100, end: 110, tile_size: 4)
   _ = s.kernel.read_ahead(s.scan, 100, 110)
   request = s.receive(s.decoder, 100, 4)
@@ -100,26 +186,9 @@ test "reading ahead ends with its region" {
 
   expect s.supply(s.decoder, request, [40, 41, 42, 43]) == :outdated
   expect s.kernel.request_count() == 0 and s.events == []
-  expect s.kernel.read_ahead(s.scan, 100, each(100, 110)) fails :unknown_region
+  (start, end) = each((100, 100), (100, 110), (-4, 6))
+  expect s.kernel.read_ahead(s.scan, start, end) fails :unknown_region
   expect s.kernel.cancel_read_ahead(s.scan) fails :unknown_region
-}
-
-test "one call reads at most 65,536 tiles ahead" {
-  var s = Scene.new(start: 100, end: 110, tile_size: 4)
-  vast = s.kernel.add_region(Extent { space: 3, start: 0, end: 1 << 56 }, s.decoder, 4096)
-  expect s.kernel.read_ahead(vast, 0, (1 << 28) + 1) fails :too_many_tiles
-  expect s.kernel.read_ahead(vast, 4095, (1 << 28) + 1) fails :too_many_tiles
-  expect s.kernel.read_ahead(vast, 0, 1 << 56) fails :too_many_tiles
-  expect s.kernel.request_count() == 0
-  expect s.kernel.read_ahead(vast, 0, 1 << 28).count == 65_536
-
-  // The limit counts tiles that need no request too.
-  expect s.kernel.read_ahead(vast, 0, (1 << 28) + 1) fails :too_many_tiles
-
-  reader = s.kernel.add_thread(3, 0)
-  _ = s.fault(reader, (1 << 56) - 1)
-  _ = s.receive(s.decoder, (1 << 56) - 4096, 4096)
-  _ = s.receive(s.decoder, 0, 4096)
 }
 
 fn answer_all(edit s: Scene) {
