@@ -232,3 +232,52 @@ test "after a handover, it's the new helper whose fault on the region is a circl
   expect s.fault(s.deputy, 0) fails FaultError.circle(circle)
   expect s.fault(s.decoder, 0) == :asked(s.deputy)
 }
+
+test "a handover that fails with a circle of seven names it, and outdates no answer" {
+  var s = Scene.new()
+  threads = List.filled_by(7, _ => s.kernel.add_thread(1, 0))
+  var circle: List<Wait> = [
+    Wait { thread: threads[6], region: s.scan, page: 3, helper: threads[0] },
+  ]
+  for i in 1..=6 {
+    page = 20_000 + i
+    region = s.serve(threads[i], 1, page, page + 1)
+    _ = s.fault(threads[i - 1], page)
+    circle.push(Wait { thread: threads[i - 1], region, page, helper: threads[i] })
+  }
+
+  request = s.ask(threads[6], 3)
+  s.events.clear()
+  expect s.hand_over(threads[0]) fails FaultError.circle(circle)
+  expect s.events == []
+  expect s.kernel.supply(s.decoder, request, 40, edit s.events) == :accepted
+  expect s.events == [:woke(threads[6], 40)]
+}
+
+test "a request whose urgency a handover lowers goes behind its equals that moved" {
+  var s = Scene.new()
+  s.set_urgency(s.decoder, 5)
+  _ = s.serve(s.deputy, 2, 50, 51)
+  for (thread, page) in [(s.ann, 1), (s.bob, 2), (s.decoder, 50)] { _ = s.fault(thread, page) }
+
+  s.events.clear()
+  expect s.hand_over(s.deputy) == 2
+  expect s.events == [:urgency_changed(s.decoder, 5)]
+  expect s.receive_all(s.deputy) == [(2, 1), (1, 1), (50, 1)]
+}
+
+test "an interrupt doesn't resend a lost request, but handing its region over and back does" {
+  var s = Scene.new()
+  lost = s.ask(s.ann, 3)
+  s.kernel.interrupt(s.ann, edit s.events)
+  expect s.fault(s.ann, 3) == :joined(s.decoder)
+  expect s.kernel.receive(s.decoder) is none
+
+  expect s.hand_over(s.deputy) == 1
+  expect s.hand_over(s.decoder) == 1
+  resent = s.receive(s.decoder, 3)
+  s.events.clear()
+  expect s.kernel.supply(s.decoder, lost, 40, edit s.events) == :outdated
+  expect s.kernel.supply(s.decoder, resent, 41, edit s.events) == :accepted
+  expect s.events == [:woke(s.ann, 41), :urgency_changed(s.decoder, 1)]
+}

@@ -47,3 +47,12 @@ test "removing a helper from the middle of a chain frees both sides" {
   expect s.kernel.supply(s.decoder, outer, 55, edit s.events) == :outdated
   expect s.kernel.supply(s.deputy, inner, 44, edit s.events) == :accepted and s.events == []
 }
+
+test "a region and its pages outlive the threads of their address space" {
+  var s = Scene.new()
+  request = s.ask(s.ann, 3)
+  expect s.kernel.supply(s.decoder, request, 40, edit s.events) == :accepted
+  for thread in [s.ann, s.bob] { s.kernel.remove_thread(thread, edit s.events) }
+  newcomer = s.kernel.add_thread(1, 0)
+  expect s.fault(newcomer, 3) == :present(40)
+}

@@ -78,3 +78,40 @@ test "the largest tile can end at the last page" {
   expect s.supply(s.decoder, request, List.filled_by(4096, i => u64(i))) == :accepted([])
   expect s.events == [:woke(reader, 4095)]
 }
+
+test "one frame can serve two pages of a tile, and is handed back for each" {
+  var s = Scene.new(tile_size: 2)
+  _ = s.fault(s.ann, 1)
+  request = s.receive(s.decoder, 0, 2)
+  s.events.clear()
+  expect s.supply(s.decoder, request, [7, 7]) == :accepted([])
+  expect s.take_events() == [:woke(s.ann, 7), :urgency_changed(s.decoder, 1)]
+
+  expect s.kernel.evict(1, 0) == 7
+  expect s.kernel.frame_at(1, 1) == 7
+  s.kernel.remove_region(s.scan, edit s.events)
+  expect s.events == [:released(1, 1, 7)]
+}
+
+test "when the largest tile has lost one page, all of an answer's other frames are spare" {
+  var s = Scene.new(tile_size: 4096)
+  _ = s.fault(s.ann, 0)
+  first = s.receive(s.decoder, 0, 4096)
+  expect s.supply(s.decoder, first, List.filled_by(4096, i => u64(10_000 + i))) == :accepted([])
+  expect s.kernel.evict(1, 4000) == 14_000
+
+  _ = s.fault(s.ann, 4000)
+  second = s.receive(s.decoder, 0, 4096)
+  frames = List.filled_by(4096, i => u64(20_000 + i))
+  s.events.clear()
+  expect s.supply(s.decoder, second, frames) == :accepted(frames.filter(frame => frame != 24_000))
+  expect s.events == [:woke(s.ann, 24_000), :urgency_changed(s.decoder, 1)]
+  expect s.kernel.frame_at(1, 4095) == 14_095
+}
+
+test "a replacement keeps the largest tile size, and its last tile is still short" {
+  var s = Scene.new(tile_size: 4096)
+  _ = s.kernel.replace_region(s.scan, s.deputy, edit s.events)
+  expect s.fault(s.ann, 9000) == :asked(s.deputy)
+  expect s.receive(s.deputy, 8192, 1808).offset == 8192
+}
