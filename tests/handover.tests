@@ -203,7 +203,7 @@ test "a region can't go to one of its own waiters, until that wait ends" {
   expect s.hand_over(s.ann) == 0
 }
 
-test "nor to a helper that waits on it through others, and the circle leaves out the old helper" {
+test "a region can't go to an indirect waiter, and that circle leaves out the old helper" {
   var s = handover_scene()
   bobs = s.serve(s.bob, 2, 0, 4)
   anns = s.serve(s.ann, 1, 0, 4)

@@ -13,7 +13,7 @@ test "an answer to another dispatcher's request installs nothing" {
   expect s.kernel.is_outstanding(own) and not s.kernel.is_outstanding(stray)
 }
 
-test "nor does an answer from before the dispatcher was rolled back to a copy" {
+test "after a rollback to a copy, an old answer is outdated until its match is received" {
   var s = Scene.among_equals()
   _ = s.serve(s.deputy, 0, 200, 300)
   saved = copy s.kernel
