@@ -40,6 +40,7 @@ data Mix {
   reads_ahead: Bool = false,
   miscounts_frames: Bool = false,
   hands_over: Bool = false,
+  shares_frames: Bool = false,
   hard_cases: List<Text>,  // The rarer situations that a long run has to reach.
 }
 
@@ -84,7 +85,13 @@ const every_move = Mix {
   ],
 }
 
-const mixes = [single_pages, tiles_read_ahead, every_move]
+const shared_frames = Mix {
+  ..every_move,
+  shares_frames: true,
+  hard_cases: ["shared frame evicted"],
+}
+
+const mixes = [single_pages, tiles_read_ahead, every_move, shared_frames]
 
 table Move       | weight: Int {
   add_thread     | 4
@@ -199,7 +206,11 @@ fn Run.make(edit self, move: Move) {
     :receive => @receive(thread)
     :supply => @answer(thread, is_refusal: false)
     :refuse => @answer(thread, is_refusal: true)
-    :evict => expect @kernel.evict(space, page) == @model.evict(space, page)
+    :evict => {
+      frame = @kernel.evict(space, page)
+      expect frame == @model.evict(space, page)
+      if @model.present.any(other => other.frame == frame) { @seen.add("shared frame evicted") }
+    }
     :read_ahead => @read_ahead(page)
     :cancel => if @pick_region() is some(region) {
       withdrawn = shown(() => @kernel.cancel_read_ahead(region))
@@ -301,14 +312,15 @@ fn Run.receive(edit self, helper: ThreadId) {
   @messages.push(Message { request, number: asked.number, helper })
 }
 
-fn Run.new_frame(edit self) -> u64 {
+fn Run.pick_frame(edit self) -> u64 {
+  if @mix.shares_frames { return u64(@rng.below(3)) }
   @next_frame +%= 0x9e37_79b9_7f4a_7c15  // An odd step never repeats, and uses all 64 bits.
   @next_frame
 }
 
 fn Run.pick_frames(edit self, request: Request) -> List<u64> {
   is_miscounted = @mix.miscounts_frames and @rng.below(8) == 0
-  List.filled_by(if is_miscounted { @rng.below(5) } else { request.page_count }, _ => @new_frame())
+  List.filled_by(if is_miscounted { @rng.below(5) } else { request.page_count }, _ => @pick_frame())
 }
 
 fn Run.send(edit self, helper: ThreadId, request: Request, answer: List<u64>?) -> TileAnswer {
