@@ -105,7 +105,9 @@ fn Books.remove_thread(edit self, thread: Slot) {
   claim never panics
   claim @is_sound() and @threads.get(thread) is none and @threads.changed_only(old @threads, thread)
   claim @threads.next_serial == old @threads.next_serial
-  claim @keeps_waits(old self) and @keeps_requests(old self) and @keeps_regions(old self)
+  claim @keeps_parking_and_helpers(old self)
+    and @keeps_requests(old self)
+    and @keeps_regions_and_tables(old self)
   claim every other: Slot {
     other == thread or @urgency_of(other) == (old self).urgency_of(other)
   }
@@ -129,7 +131,7 @@ fn Books.lend_room(edit self, region: Slot) {
     borrower: region,
   })
 
-  claim @has_same_regions(old self) and @keeps_page_tables(old self)
+  claim @keeps_region_settings(old self) and @keeps_frames_by_region(old self)
   claim every each: Slot {
     @request_count_in(each) == (old self).request_count_in(each)
       and every page: Page { @request_in(each, page) == (old self).request_in(each, page) }

@@ -1,11 +1,16 @@
 // The words for what a step changes and what it leaves alone. Most compare the books with how they
 // were `before`. Nothing here is compiled.
+//
+// A `keeps_…` word says that what it names is as it was, and an `only_…` word names the one way in
+// which something has changed. Where a name adds to another, as `keeps_parking_and_helpers` does to
+// `keeps_parking`, it says more.
 
 part of pagefault
 
 // The threads.
 
-spec fn Books.has_same_threads(self, before: Books) -> Bool {
+// Whether there are the same threads, each with the address space and urgency that it was given.
+spec fn Books.keeps_thread_settings(self, before: Books) -> Bool {
   @threads.next_serial == before.threads.next_serial and every thread: Slot {
     @threads.id_of(thread) == before.threads.id_of(thread)
       and @space_of(thread) == before.space_of(thread)
@@ -13,18 +18,20 @@ spec fn Books.has_same_threads(self, before: Books) -> Bool {
   }
 }
 
-spec fn Books.keeps_threads(self, before: Books) -> Bool {
-  @has_same_threads(before)
+// The same, and each has the same rank and last touched the same page.
+spec fn Books.keeps_threads_and_ranks(self, before: Books) -> Bool {
+  @keeps_thread_settings(before)
     and identical(@ranks, before.ranks)
     and every thread: Slot { @touched(thread) == before.touched(thread) }
 }
 
-// Whether each waiter is on the request that it was on, whichever helper has that now.
-spec fn Books.keeps_waiters(self, before: Books) -> Bool {
+// Whether each thread is parked on the request that it was, whichever helper has that now.
+spec fn Books.keeps_parking(self, before: Books) -> Bool {
   every thread: Slot { @parked_on(thread) == before.parked_on(thread) }
 }
 
-spec fn Books.keeps_waits(self, before: Books) -> Bool {
+// The same, and that request is still with the same helper.
+spec fn Books.keeps_parking_and_helpers(self, before: Books) -> Bool {
   every thread: Slot {
     @parked_on(thread) == before.parked_on(thread) and @waits_on(thread) == before.waits_on(thread)
   }
@@ -36,16 +43,17 @@ spec fn Books.keeps_urgencies(self, before: Books) -> Bool {
   every thread: Slot { @urgency_of(thread) == before.urgency_of(thread) }
 }
 
+// Whether the queues of waiters and of requests are just as they were.
 spec fn Books.keeps_queues(self, before: Books) -> Bool {
   identical(@waiter_links, before.waiter_links) and identical(@request_links, before.request_links)
 }
 
 // Whether only urgencies and the order of queues have changed.
-spec fn Books.keeps_records(self, before: Books) -> Bool {
-  @keeps_threads(before)
-    and @keeps_waits(before)
+spec fn Books.only_changed_urgencies(self, before: Books) -> Bool {
+  @keeps_threads_and_ranks(before)
+    and @keeps_parking_and_helpers(before)
     and @keeps_requests(before)
-    and @keeps_regions(before)
+    and @keeps_regions_and_tables(before)
 }
 
 // Whether a thread is now up to date, as are all that were, and only its chain has changed. Only a
@@ -69,6 +77,7 @@ spec fn Books.only_updated_chain(self, before: Books, first: Slot) -> Bool {
 
 // The requests.
 
+// Whether a slot is still vacant, or else its request has the same id, tile, helper and stage.
 spec fn Books.keeps_request(self, before: Books, request: Slot) -> Bool {
   @requests.id_of(request) == before.requests.id_of(request)
     and @page_of(request) == before.page_of(request)
@@ -105,7 +114,7 @@ spec fn Books.only_moved_request(self, before: Books, request: Slot) -> Bool {
 }
 
 // Whether the only change to the requests is that some are new.
-spec fn Books.only_added(self, before: Books) -> Bool {
+spec fn Books.only_added_requests(self, before: Books) -> Bool {
   @requests.next_serial >= before.requests.next_serial and every request: Slot {
     @keeps_request(before, request)
       or (before.requests.get(request) is none
@@ -130,41 +139,43 @@ spec fn Books.only_ended_requests(self, before: Books) -> Bool {
     }
 }
 
-// Whether no region or request has been added.
-spec fn Books.only_removed(self, before: Books) -> Bool {
+// Whether each region and request is one that was there before, and is as it was.
+spec fn Books.adds_no_region_or_request(self, before: Books) -> Bool {
   @requests.next_serial == before.requests.next_serial
     and @regions.next_serial == before.regions.next_serial
     and (every request: Slot {
       @requests.get(request) is none or @keeps_request(before, request)
     })
     and every region: Slot {
-      @regions.get(region) is none or @keeps_region(before, region)
+      @regions.get(region) is none or @keeps_settings_of(before, region)
     }
 }
 
 // The regions, and their wait queues.
 
-spec fn Books.keeps_region(self, before: Books, region: Slot) -> Bool {
+// Whether a slot is still vacant, or else its region has the same id, extent, tile size and helper.
+spec fn Books.keeps_settings_of(self, before: Books, region: Slot) -> Bool {
   @regions.id_of(region) == before.regions.id_of(region)
     and @extent_of(region) == before.extent_of(region)
     and @tiling_of(region) == before.tiling_of(region)
     and @helper_of(region) == before.helper_of(region)
 }
 
-// Whether the regions are as they were, apart from what's in their tables.
-spec fn Books.has_same_regions(self, before: Books) -> Bool {
+// The same for every region, though what's in their tables may have changed.
+spec fn Books.keeps_region_settings(self, before: Books) -> Bool {
   @regions.next_serial == before.regions.next_serial
     and identical(@layout, before.layout)
-    and every region: Slot { @keeps_region(before, region) }
+    and every region: Slot { @keeps_settings_of(before, region) }
 }
 
-spec fn Books.keeps_regions(self, before: Books) -> Bool {
+// Whether the regions are just as they were, down to their frames and wait queues.
+spec fn Books.keeps_regions_and_tables(self, before: Books) -> Bool {
   identical(@regions, before.regions) and identical(@layout, before.layout)
 }
 
 // Whether the regions are as they were, apart from one entry in a wait queue.
 spec fn Books.keeps_other_entries(self, before: Books, region: Slot, page: Page) -> Bool {
-  @has_same_regions(before) and @keeps_page_tables(before) and every each: Slot {
+  @keeps_region_settings(before) and @keeps_frames_by_region(before) and every each: Slot {
     every other: Page {
       if each != region or other != page {
         @request_in(each, other) == before.request_in(each, other)
@@ -190,13 +201,15 @@ spec fn Books.keeps_live_entries(self, before: Books) -> Bool {
 
 // The frames.
 
-spec fn Books.keeps_page_tables(self, before: Books) -> Bool {
+// Whether each region's table has the same frames, which is what a step can easily show.
+spec fn Books.keeps_frames_by_region(self, before: Books) -> Bool {
   every region: Slot {
     every page: Page { @frame_in(region, page) == before.frame_in(region, page) }
   }
 }
 
-spec fn Books.keeps_frames(self, before: Books) -> Bool {
+// Whether each page of each address space has the same frame, which is what a caller sees.
+spec fn Books.keeps_frames_by_address(self, before: Books) -> Bool {
   every space: Space {
     every page: Page { @frame_at(space, page) == before.frame_at(space, page) }
   }
@@ -219,7 +232,7 @@ spec fn Books.only_dropped_frames(self, before: Books) -> Bool {
 
 spec fn Books.only_changed_frames(self, before: Books) -> Bool {
   identical(self, Books { ..before, regions: @regions })
-    and @has_same_regions(before)
+    and @keeps_region_settings(before)
     and every region: Slot {
       every page: Page { @request_in(region, page) == before.request_in(region, page) }
     }
@@ -244,11 +257,11 @@ spec fn Books.keeps_reading_ahead(self, before: Books) -> Bool {
 
 // Whether the only change is that requests to read ahead in this region have come or gone.
 spec fn Books.only_changed_reading_ahead(self, before: Books, region: Slot) -> Bool {
-  @keeps_threads(before)
-    and @keeps_waits(before)
+  @keeps_threads_and_ranks(before)
+    and @keeps_parking_and_helpers(before)
     and @keeps_urgencies(before)
-    and @has_same_regions(before)
-    and @keeps_page_tables(before)
+    and @keeps_region_settings(before)
+    and @keeps_frames_by_region(before)
     and (every other: Slot {
       every page: Page {
         other == region or @request_in(other, page) == before.request_in(other, page)
@@ -283,10 +296,10 @@ spec fn Books.has_handed_over(self, before: Books, request: Slot, helper: Slot) 
 
 // Whether a region and its requests have gone to this helper, and the rest are as they were.
 spec fn Books.only_handed_over(self, before: Books, region: Slot, helper: Slot) -> Bool {
-  @has_same_threads(before)
-    and @keeps_waiters(before)
+  @keeps_thread_settings(before)
+    and @keeps_parking(before)
     and (every thread: Slot { @touched(thread) == before.touched(thread) })
-    and @keeps_page_tables(before)
+    and @keeps_frames_by_region(before)
     and @keeps_live_entries(before)
     and identical(@layout, before.layout)
     and @regions.next_serial == before.regions.next_serial

@@ -192,7 +192,7 @@ proof fn chain_was_as_urgent(before: Books, after: Books, first: Slot) {
 
 // A chain has the same threads so long as no wait changes.
 proof fn chain_is_kept(before: Books, after: Books, first: Slot) {
-  require after.keeps_waits(before), identical(after.ranks, before.ranks)
+  require after.keeps_parking_and_helpers(before), identical(after.ranks, before.ranks)
   decreases before.rank(first)
 
   claim every thread: Slot {
@@ -213,7 +213,7 @@ proof fn updates_keep_handover(
   helper: Slot,
 ) {
   require moved.links_are_sound(), moved.only_handed_over(before, region, helper)
-  require after.queues_agree(), after.keeps_records(moved)
+  require after.queues_agree(), after.only_changed_urgencies(moved)
   claim after.links_are_sound() and after.only_handed_over(before, region, helper)
 }
 

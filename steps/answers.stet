@@ -34,7 +34,7 @@ fn Books.answer(edit self, request: Slot, ending: Ending, edit events: List<Even
   proved require @can_tell_waiters(request, ending)
   claim never panics
   claim terminates
-  claim @is_sound() and @keeps_threads(old self) and @only_ended_requests(old self)
+  claim @is_sound() and @keeps_threads_and_ranks(old self) and @only_ended_requests(old self)
   claim @requests.get(request) is none and @keeps_other_requests(old self, request)
   claim @keeps_other_entries(old self, was.region, was.page)
   claim @request_in(was.region, was.page) is none
@@ -65,7 +65,9 @@ fn Books.close_request(
   proved require @can_tell_waiters(request, ending)
   claim never panics
   claim terminates
-  claim @queues_agree() and @keeps_threads(old self) and @keeps_regions(old self)
+  claim @queues_agree()
+    and @keeps_threads_and_ranks(old self)
+    and @keeps_regions_and_tables(old self)
   claim @requests.get(request) is none
     and @keeps_other_requests(old self, request)
     and @only_ended_requests(old self)
@@ -79,9 +81,9 @@ fn Books.close_request(
 
   while @waiter_links.pop(edit @requests.at(request).waiters) is some(waiter) {
     invariant @queues_agree()
-      and @keeps_threads(old self)
+      and @keeps_threads_and_ranks(old self)
       and @keeps_requests(old self)
-      and @keeps_regions(old self)
+      and @keeps_regions_and_tables(old self)
     invariant every thread: Slot {
       @parked_on(thread) == (old self).parked_on(thread)
         or ((old self).parked_on(thread) == request and @parked_on(thread) is none)

@@ -9,7 +9,9 @@ fn Books.read_ahead(edit self, region: Slot, first: Page, end: Page) -> Size {
   proved require @extent_of(region) is some(extent) and end <= extent.end
   claim never panics except [pool.is_full]
   claim terminates
-  claim @is_sound() and @only_changed_reading_ahead(old self, region) and @only_added(old self)
+  claim @is_sound()
+    and @only_changed_reading_ahead(old self, region)
+    and @only_added_requests(old self)
   claim @requests.size() == (old @requests).size() + result
   claim every tile: Page {
     (@request_in(region, tile) != (old self).request_in(region, tile))
@@ -22,7 +24,7 @@ fn Books.read_ahead(edit self, region: Slot, first: Page, end: Page) -> Size {
     invariant next == tiling.end or tiling.tile_of(next) == next
     invariant @is_sound()
       and @only_changed_reading_ahead(old self, region)
-      and @only_added(old self)
+      and @only_added_requests(old self)
     invariant @requests.size() == (old @requests).size() + count and count <= next - first
     invariant every tile: Page {
       (@request_in(region, tile) != (old self).request_in(region, tile))
@@ -45,7 +47,9 @@ fn Books.ask_ahead(edit self, region: Slot, tile: Page) -> Bool {
   claim never panics except [pool.is_full]
   claim terminates
   claim result == (old self).needs_request(region, tile)
-  claim @is_sound() and @only_changed_reading_ahead(old self, region) and @only_added(old self)
+  claim @is_sound()
+    and @only_changed_reading_ahead(old self, region)
+    and @only_added_requests(old self)
   claim @keeps_other_entries(old self, region, tile)
   claim if result {
     @request_in(region, tile) is not none and @requests.size() == (old @requests).size() + 1
@@ -65,7 +69,9 @@ fn Books.cancel_read_ahead(edit self, region: Slot) -> Size {
   proved require @is_sound() and @regions.get(region) is not none
   claim never panics
   claim terminates
-  claim @is_sound() and @only_changed_reading_ahead(old self, region) and @only_removed(old self)
+  claim @is_sound()
+    and @only_changed_reading_ahead(old self, region)
+    and @adds_no_region_or_request(old self)
   claim @requests.size() == (old @requests).size() - result
   claim every request: Slot {
     (@requests.get(request) is not none)
@@ -78,7 +84,7 @@ fn Books.cancel_read_ahead(edit self, region: Slot) -> Size {
   for tile, request in entries {
     invariant @is_sound()
       and @only_changed_reading_ahead(old self, region)
-      and @only_removed(old self)
+      and @adds_no_region_or_request(old self)
     invariant @requests.size() <= count_before
     invariant every each: Slot {
       (@requests.get(each) is not none)
@@ -100,7 +106,7 @@ fn Books.cancel_request(edit self, request: Slot) {
   claim never panics
   claim @is_sound()
     and @only_changed_reading_ahead(old self, was.region)
-    and @only_removed(old self)
+    and @adds_no_region_or_request(old self)
   claim @requests.get(request) is none and @keeps_other_requests(old self, request)
   claim @requests.size() == (old @requests).size() - 1
 

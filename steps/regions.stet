@@ -9,8 +9,8 @@ fn Books.open_region(edit self, extent: Extent, tile_size: TileSize, helper: Slo
   proved require extent.start < extent.end and @layout.has_room_for(extent)
   claim terminates
   claim @is_sound()
-    and @keeps_threads(old self)
-    and @keeps_waits(old self)
+    and @keeps_threads_and_ranks(old self)
+    and @keeps_parking_and_helpers(old self)
     and @keeps_requests(old self)
   claim @regions.has(result)
     and result.serial == old @regions.next_serial
@@ -23,7 +23,7 @@ fn Books.open_region(edit self, extent: Extent, tile_size: TileSize, helper: Slo
   }
 
   claim @keeps_urgencies(old self) and @keeps_queues(old self)
-  claim @keeps_frames(old self)
+  claim @keeps_frames_by_address(old self)
 
   region = @regions.add(Region { extent, tile_size, helper })
   @layout.add(extent, region.slot)
@@ -49,7 +49,7 @@ fn Books.close_region(edit self, region: Slot, ending: Ending, edit events: List
   claim identical((old @regions).get(region), some(result)) and @regions.get(region) is none
   claim @regions.changed_only(old @regions, region)
     and @regions.next_serial == old @regions.next_serial
-  claim @keeps_threads(old self) and @only_ended_requests(old self)
+  claim @keeps_threads_and_ranks(old self) and @only_ended_requests(old self)
   claim every request: Slot {
     (@requests.get(request) is not none)
       == ((old @requests).get(request) is some(was) and was.region != region)
@@ -70,13 +70,13 @@ fn Books.close_region(edit self, region: Slot, ending: Ending, edit events: List
   closed.release_frames(edit events)
   spec emptied = self
   for page, request in closed.requests.entries {
-    invariant @queues_agree() and @keeps_regions(emptied)
+    invariant @queues_agree() and @keeps_regions_and_tables(emptied)
     invariant identical(@region_links, emptied.region_links)
     invariant @urgencies_agree(closed.helper, none) and @keeps_urgencies(old self)
     invariant @reports(old self, ending, old events, events)
     invariant (old self).tells_in_order((old events).size, events)
       and @only_tells_ended(old self, (old events).size, events)
-    invariant @keeps_threads(old self) and @only_ended_requests(old self)
+    invariant @keeps_threads_and_ranks(old self) and @only_ended_requests(old self)
     invariant every each: Slot {
       (@requests.get(each) is not none)
         == ((old @requests).get(each) is some(was)
@@ -120,10 +120,10 @@ fn Books.close_regions_of(edit self, helper: Slot, edit events: List<Event>) {
   claim never panics
   claim terminates
   claim @links_are_sound() and @urgencies_agree(helper, none) and @first_served(helper) is none
-  claim @keeps_threads(old self)
+  claim @keeps_threads_and_ranks(old self)
     and @keeps_urgencies(old self)
     and @only_ended_requests(old self)
-    and @only_removed(old self)
+    and @adds_no_region_or_request(old self)
   claim every region: Slot {
     (@regions.get(region) is not none)
       == ((old self).helper_of(region) is some(was) and was != helper)
@@ -145,10 +145,10 @@ fn Books.close_regions_of(edit self, helper: Slot, edit events: List<Event>) {
   proof layout_finds_regions(self)
   while @threads.at(helper).served_regions.first is some(region) {
     invariant @links_are_sound() and @urgencies_agree(helper, none)
-    invariant @keeps_threads(old self)
+    invariant @keeps_threads_and_ranks(old self)
       and @keeps_urgencies(old self)
       and @only_ended_requests(old self)
-      and @only_removed(old self)
+      and @adds_no_region_or_request(old self)
     invariant every region: Slot {
       if (old self).helper_of(region) is some(was) and was != helper {
         @regions.get(region) is not none
