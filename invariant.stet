@@ -99,21 +99,6 @@ spec fn Books.due_to(self, thread: Slot) -> Urgency {
   max(@own_urgency(thread) else 0, @lent_to(thread))
 }
 
-// Whether only these two helpers are out of date, and the new one is at most due to rise to the
-// urgency that the old one still has.
-spec fn Books.has_passed_urgency(self, previous: Slot, helper: Slot) -> Bool {
-  (every thread: Slot {
-    thread == previous or thread == helper or @is_up_to_date(thread)
-  })
-    and @is_rising(helper)
-    and (@is_up_to_date(helper) or @due_to(helper) <= (@urgency_of(previous) else 0))
-    and every thread: Slot {
-      if @leads_to(previous, thread) {
-        (@urgency_of(thread) else 0) >= (@urgency_of(previous) else 0)
-      }
-    }
-}
-
 // Whether no urgency is out of date above what this thread is due. Updating its chain then only
 // raises threads to that level.
 spec fn Books.is_rising(self, first: Slot) -> Bool {
@@ -205,24 +190,6 @@ spec fn Books.ranks_with_wait(self, running: Slot, helper: Slot) -> Ranks {
     by_slot: range_list(0, 1 << 32).map(
       thread => @rank(Slot(thread))
         + if @end_of_chain(Slot(thread)) == running { @rank(helper) + 1 } else { 0 }
-    ),
-  }
-}
-
-// Ranks that will still fall once any threads outside this helper's chain wait on it. They lift all
-// of those above the helper.
-spec fn Books.ranks_above_chain(self, helper: Slot) -> Ranks {
-  opaque
-
-  claim every thread: Slot {
-    result.by_slot.get(thread)
-      == @rank(thread) + if @leads_to(helper, thread) { 0 } else { @rank(helper) + 1 }
-  }
-
-  Ranks {
-    by_slot: range_list(0, 1 << 32).map(
-      thread => @rank(Slot(thread))
-        + if @leads_to(helper, Slot(thread)) { 0 } else { @rank(helper) + 1 }
     ),
   }
 }
