@@ -13,9 +13,9 @@ pub type Thread {
   touched: Page = 0,      // While it's parked, the page of the tile that it needs.
   last_region: Slot = 0,  // Only a guess at where its next fault will be.
 
-  // As a helper, its outstanding requests at each stage.
+  // As a helper, its outstanding requests at each stage. The first two queues make up its inbox.
   ahead: Queue = Queue.new(),
-  inbox: Queue = Queue.new(),
+  demanded: Queue = Queue.new(),
   in_progress: Queue = Queue.new(),
   served_regions: Queue = Queue.new(),
 }
@@ -34,10 +34,11 @@ fn Region.tiling(self) -> Tiling {
   Tiling { start: @extent.start, end: @extent.end, size: @tile_size }
 }
 
-// A request that hasn't been answered. It's queued at the urgency of its most urgent waiter.
+// A request that hasn't been answered, whether or not it has been received. It's queued at the
+// urgency of its most urgent waiter.
 type Outstanding {
   region: Slot,
-  page: Page,  // Its tile's first.
+  tile: Page,  // A tile is named by its first page.
   helper: Slot,
   stage: Stage,
   waiters: Queue = Queue.new(),
@@ -47,7 +48,8 @@ type Stage =
   // It was made by reading ahead, and has been neither joined nor received.
   | ahead
   // A thread waits on it, and its helper has yet to receive it.
-  | inbox
+  | demanded
+  // Its helper has received it. It may or may not have waiters.
   | in_progress
 
 // Names one of a helper's queues of requests.
@@ -113,7 +115,7 @@ fn Books.remove_thread(edit self, thread: Slot) {
   }
 
   prove every request: Slot { @tray_of(request)?.helper != thread }
-  prove @request_links.first(Tray { helper: thread, stage: :inbox }) is none
+  prove @request_links.first(Tray { helper: thread, stage: :demanded }) is none
   prove @request_links.first(Tray { helper: thread, stage: :in_progress }) is none
   prove @request_links.first(Tray { helper: thread, stage: :ahead }) is none
   _ = @threads.remove(thread)
@@ -133,8 +135,9 @@ fn Books.lend_room(edit self, region: Slot) {
 
   claim @keeps_region_settings(old self) and @keeps_frames_by_region(old self)
   claim every each: Slot {
-    @request_count_in(each) == (old self).request_count_in(each)
-      and every page: Page { @request_in(each, page) == (old self).request_in(each, page) }
+    @request_count_in(each) == (old self).request_count_in(each) and every tile: Page {
+      @request_for_tile(each, tile) == (old self).request_for_tile(each, tile)
+    }
   }
 
   if @regions.get(@borrower) is not none {

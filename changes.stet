@@ -80,7 +80,7 @@ spec fn Books.only_updated_chain(self, before: Books, first: Slot) -> Bool {
 // Whether a slot is still vacant, or else its request has the same id, tile, helper and stage.
 spec fn Books.keeps_request(self, before: Books, request: Slot) -> Bool {
   @requests.id_of(request) == before.requests.id_of(request)
-    and @page_of(request) == before.page_of(request)
+    and @requested_tile(request) == before.requested_tile(request)
     and @tray_of(request) == before.tray_of(request)
 }
 
@@ -109,7 +109,7 @@ spec fn Books.only_moved_request(self, before: Books, request: Slot) -> Bool {
   @requests.next_serial == before.requests.next_serial
     and @requests.size() == before.requests.size()
     and @requests.id_of(request) == before.requests.id_of(request)
-    and @page_of(request) == before.page_of(request)
+    and @requested_tile(request) == before.requested_tile(request)
     and @keeps_other_requests(before, request)
 }
 
@@ -174,11 +174,11 @@ spec fn Books.keeps_regions_and_tables(self, before: Books) -> Bool {
 }
 
 // Whether the regions are as they were, apart from one entry in a wait queue.
-spec fn Books.keeps_other_entries(self, before: Books, region: Slot, page: Page) -> Bool {
+spec fn Books.keeps_other_entries(self, before: Books, region: Slot, tile: Page) -> Bool {
   @keeps_region_settings(before) and @keeps_frames_by_region(before) and every each: Slot {
     every other: Page {
-      if each != region or other != page {
-        @request_in(each, other) == before.request_in(each, other)
+      if each != region or other != tile {
+        @request_for_tile(each, other) == before.request_for_tile(each, other)
       }
     }
   }
@@ -187,9 +187,9 @@ spec fn Books.keeps_other_entries(self, before: Books, region: Slot, page: Page)
 // Whether the wait queues are as they were, apart from the entries of requests that have gone.
 spec fn Books.keeps_live_entries(self, before: Books) -> Bool {
   every region: Slot {
-    every page: Page {
-      @request_in(region, page)
-        == if before.request_in(region, page) is some(request)
+    every tile: Page {
+      @request_for_tile(region, tile)
+        == if before.request_for_tile(region, tile) is some(request)
             and @requests.get(request) is not none {
               some(request)
             } else {
@@ -234,7 +234,9 @@ spec fn Books.only_changed_frames(self, before: Books) -> Bool {
   identical(self, Books { ..before, regions: @regions })
     and @keeps_region_settings(before)
     and every region: Slot {
-      every page: Page { @request_in(region, page) == before.request_in(region, page) }
+      every tile: Page {
+        @request_for_tile(region, tile) == before.request_for_tile(region, tile)
+      }
     }
 }
 
@@ -263,8 +265,8 @@ spec fn Books.only_changed_reading_ahead(self, before: Books, region: Slot) -> B
     and @keeps_region_settings(before)
     and @keeps_frames_by_region(before)
     and (every other: Slot {
-      every page: Page {
-        other == region or @request_in(other, page) == before.request_in(other, page)
+      every tile: Page {
+        other == region or @request_for_tile(other, tile) == before.request_for_tile(other, tile)
       }
     })
     and every request: Slot {
@@ -278,9 +280,9 @@ spec fn Books.only_changed_reading_ahead(self, before: Books, region: Slot) -> B
 
 // Whether a request has gone to this helper under a new id, for it to receive.
 spec fn Books.has_resent(self, before: Books, request: Slot, helper: Slot) -> Bool {
-  stage: Stage = if before.stage_of(request) == :ahead { :ahead } else { :inbox }
+  stage: Stage = if before.stage_of(request) == :ahead { :ahead } else { :demanded }
   @tray_of(request) == Tray { helper, stage }
-    and @page_of(request) == before.page_of(request)
+    and @requested_tile(request) == before.requested_tile(request)
     and @requests.id_of(request) is some(id)
     and id.serial >= before.requests.next_serial
 }

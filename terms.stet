@@ -25,7 +25,7 @@ pub spec fn Dispatcher.request_for(self, region: RegionId, page: Page) -> Reques
     page: tile,
     offset: tile - tiling.start,
     page_count: min(tiling.size, tiling.end - tile),
-    id: try @books.requests.id_of(try @books.request_in(region.slot, tile)),
+    id: try @books.requests.id_of(try @books.request_for_tile(region.slot, tile)),
   }
 }
 
@@ -39,7 +39,8 @@ pub spec fn Dispatcher.gave_out(self, request: Request) -> Bool {
       and @books.stage_of(request.id.slot) == :in_progress)
 }
 
-// Whether this page's tile has a request that its helper has yet to receive.
+// Whether this page's tile has a request that its helper has yet to receive. That includes one
+// that's only reading ahead.
 pub spec fn Dispatcher.is_in_inbox(self, region: RegionId, page: Page) -> Bool {
   @request_for(region, page) is some(request) and not @gave_out(request)
 }

@@ -36,13 +36,13 @@ fn Books.answer(edit self, request: Slot, ending: Ending, edit events: List<Even
   claim terminates
   claim @is_sound() and @keeps_threads_and_ranks(old self) and @only_ended_requests(old self)
   claim @requests.get(request) is none and @keeps_other_requests(old self, request)
-  claim @keeps_other_entries(old self, was.region, was.page)
-  claim @request_in(was.region, was.page) is none
+  claim @keeps_other_entries(old self, was.region, was.tile)
+  claim @request_for_tile(was.region, was.tile) is none
   claim @reports(old self, ending, old events, events)
   claim (old self).tells_in_order((old events).size, events)
 
   closed = @close_request(request, ending, edit events)
-  @set_request(closed.region, closed.page, none)
+  @set_request(closed.region, closed.tile, none)
   prove every thread: Slot {
     @waits_on(thread) is none or @waits_on(thread) == (old self).waits_on(thread)
   }
@@ -71,7 +71,7 @@ fn Books.close_request(
   claim @requests.get(request) is none
     and @keeps_other_requests(old self, request)
     and @only_ended_requests(old self)
-  claim (old self).page_of(request) == (result.region, result.page)
+  claim (old self).requested_tile(request) == (result.region, result.tile)
     and (old self).tray_of(request)?.helper == result.helper
   claim identical(@region_links, old @region_links)
   claim @urgencies_agree(result.helper, none) and @keeps_urgencies(old self)
@@ -111,7 +111,7 @@ fn Books.install(edit self, region: Slot, tile: Page, frames: [Frame]) -> List<F
   spec tiling = (old self).tiling_of(region) else never
 
   proved require @is_sound() and @tile_of(region, tile) == tile
-  proved require @request_in(region, tile) is none and frames.size == tiling.page_count(tile)
+  proved require @request_for_tile(region, tile) is none and frames.size == tiling.page_count(tile)
   claim never panics
   claim terminates
   claim @is_sound() and @only_changed_frames(old self)

@@ -13,7 +13,7 @@ fn Books.depends_on(self, helper: Slot, running: Slot) -> Bool {
   proof chain_ends_at_a_helper(self, helper)
 
   // Most threads have been asked for nothing, and needn't pay for a walk down a long chain.
-  if not @threads.at(running).has_requests() { return helper == running }
+  if not @threads.at(running).may_have_waiters() { return helper == running }
 
   var last = helper
   while @threads.at(last).parked_on is some(request) {
@@ -26,8 +26,10 @@ fn Books.depends_on(self, helper: Slot, running: Slot) -> Bool {
   last == running
 }
 
-// This leaves out reading ahead, which nobody waits on.
-fn Thread.has_requests(self) -> Bool { @inbox.first is not none or @in_progress.first is not none }
+// Nobody waits on a request that's only reading ahead, so those don't count.
+fn Thread.may_have_waiters(self) -> Bool {
+  @demanded.first is not none or @in_progress.first is not none
+}
 
 fn Books.chain_from(self, first: Slot) -> List<Wait> {
   proved require @is_sound() and @threads.get(first) is not none

@@ -58,8 +58,8 @@ fn Books.move_region(edit self, region: Slot, helper: Slot) {
   claim identical(@waiter_links, old @waiter_links)
 
   spec before = self
-  pages = @regions.at(region).requests.pages()
-  for done, tile in pages {
+  requested = @regions.at(region).requests.pages()
+  for done, tile in requested {
     invariant @queues_agree() and @queued_by_urgency(none)
     invariant @keeps_threads_and_ranks(old self)
       and @keeps_parking(old self)
@@ -73,15 +73,15 @@ fn Books.move_region(edit self, region: Slot, helper: Slot) {
     invariant every request: Slot {
       if (old @requests).get(request) is some(was)
           and was.region == region
-          and pages[..done].has(was.page) {
+          and requested[..done].has(was.tile) {
         @has_handed_over(old self, request, helper)
       } else {
         @keeps_request(old self, request)
       }
     }
 
-    prove not pages[..done].has(tile)
-    prove (old self).request_in(region, tile) is some(slot) and @keeps_request(old self, slot)
+    prove not requested[..done].has(tile)
+    prove (old self).request_for_tile(region, tile) is some(slot) and @keeps_request(old self, slot)
     @hand_over_tile(region, tile, helper)
   }
 
@@ -97,10 +97,10 @@ fn Books.move_region(edit self, region: Slot, helper: Slot) {
 // Sends a tile's request to another helper, or drops it if it has been received and nobody waits on
 // it. The caller has to update the region's helper, and both helpers' urgencies.
 fn Books.hand_over_tile(edit self, region: Slot, tile: Page, helper: Slot) {
-  spec asked = (old self).request_in(region, tile) else never
+  spec asked = (old self).request_for_tile(region, tile) else never
 
   proved require @queues_agree() and @queued_by_urgency(none) and @threads.get(helper) is not none
-  proved require @request_in(region, tile) is some(entry) and @requests.get(entry) is not none
+  proved require @request_for_tile(region, tile) is some(entry) and @requests.get(entry) is not none
   claim never panics except [pool.is_full]
   claim terminates
   claim @queues_agree() and @queued_by_urgency(none)
@@ -110,7 +110,8 @@ fn Books.hand_over_tile(edit self, region: Slot, tile: Page, helper: Slot) {
   claim identical(@waiter_links, old @waiter_links)
   claim @has_handed_over(old self, asked, helper) and @keeps_other_requests(old self, asked)
   claim @keeps_other_entries(old self, region, tile)
-  claim @request_in(region, tile) == if @requests.get(asked) is none { none } else { some(asked) }
+  claim @request_for_tile(region, tile)
+    == if @requests.get(asked) is none { none } else { some(asked) }
   claim @requests.next_serial >= old @requests.next_serial
   claim @requests.size() - @request_count_in(region)
     == (old @requests).size() - (old self).request_count_in(region)
@@ -144,7 +145,7 @@ fn Books.resend_request(edit self, slot: Slot, helper: Slot) {
   @requests.renew(slot)
   edit request = @requests.at(slot)
   urgency = @request_links.urgency(slot)
-  stage: Stage = if request.stage is :ahead { :ahead } else { :inbox }
+  stage: Stage = if request.stage is :ahead { :ahead } else { :demanded }
   spec tray = Tray { helper, stage }
   @request_links.remove(edit @threads.at(request.helper).queue_at(request.stage), slot)
   @request_links.push(edit @threads.at(helper).queue_at(stage), proof_only(tray), slot, urgency)

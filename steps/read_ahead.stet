@@ -14,7 +14,7 @@ fn Books.read_ahead(edit self, region: Slot, first: Page, end: Page) -> Size {
     and @only_added_requests(old self)
   claim @requests.size() == (old @requests).size() + result
   claim every tile: Page {
-    (@request_in(region, tile) != (old self).request_in(region, tile))
+    (@request_for_tile(region, tile) != (old self).request_for_tile(region, tile))
       == (first <= tile < end and (old self).needs_request(region, tile))
   }
 
@@ -27,7 +27,7 @@ fn Books.read_ahead(edit self, region: Slot, first: Page, end: Page) -> Size {
       and @only_added_requests(old self)
     invariant @requests.size() == (old @requests).size() + count and count <= next - first
     invariant every tile: Page {
-      (@request_in(region, tile) != (old self).request_in(region, tile))
+      (@request_for_tile(region, tile) != (old self).request_for_tile(region, tile))
         == (first <= tile < min(next, end) and (old self).needs_request(region, tile))
     }
 
@@ -52,7 +52,7 @@ fn Books.ask_ahead(edit self, region: Slot, tile: Page) -> Bool {
     and @only_added_requests(old self)
   claim @keeps_other_entries(old self, region, tile)
   claim if result {
-    @request_in(region, tile) is not none and @requests.size() == (old @requests).size() + 1
+    @request_for_tile(region, tile) is not none and @requests.size() == (old @requests).size() + 1
   } else {
     identical(self, old self)
   }
@@ -89,10 +89,10 @@ fn Books.cancel_read_ahead(edit self, region: Slot) -> Size {
     invariant every each: Slot {
       (@requests.get(each) is not none)
         == ((old @requests).get(each) is some(was)
-          and (was.region != region or was.stage != :ahead or _rest.has(was.page)))
+          and (was.region != region or was.stage != :ahead or _rest.has(was.tile)))
     }
 
-    prove (old self).request_in(region, tile) == request
+    prove (old self).request_for_tile(region, tile) == request
     if @requests.at(request).stage is :ahead { @cancel_request(request) }
   }
 
@@ -111,5 +111,5 @@ fn Books.cancel_request(edit self, request: Slot) {
   claim @requests.size() == (old @requests).size() - 1
 
   closed = @remove_request(request)
-  @set_request(closed.region, closed.page, none)
+  @set_request(closed.region, closed.tile, none)
 }

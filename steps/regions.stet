@@ -19,7 +19,7 @@ fn Books.open_region(edit self, extent: Extent, tile_size: TileSize, helper: Slo
   claim @extent_of(result.slot) == extent and @helper_of(result.slot) == helper
   claim @tiling_of(result.slot)?.size == tile_size
   claim every page: Page {
-    @frame_in(result.slot, page) is none and @request_in(result.slot, page) is none
+    @frame_in(result.slot, page) is none and @request_for_tile(result.slot, page) is none
   }
 
   claim @keeps_urgencies(old self) and @keeps_queues(old self)
@@ -69,7 +69,7 @@ fn Books.close_region(edit self, region: Slot, ending: Ending, edit events: List
   proof layout_finds_regions(self)
   closed.release_frames(edit events)
   spec emptied = self
-  for page, request in closed.requests.entries {
+  for tile, request in closed.requests.entries {
     invariant @queues_agree() and @keeps_regions_and_tables(emptied)
     invariant identical(@region_links, emptied.region_links)
     invariant @urgencies_agree(closed.helper, none) and @keeps_urgencies(old self)
@@ -80,10 +80,10 @@ fn Books.close_region(edit self, region: Slot, ending: Ending, edit events: List
     invariant every each: Slot {
       (@requests.get(each) is not none)
         == ((old @requests).get(each) is some(was)
-          and (was.region != region or _rest.has(was.page)))
+          and (was.region != region or _rest.has(was.tile)))
     }
 
-    prove (old self).request_in(region, page) == request
+    prove (old self).request_for_tile(region, tile) == request
     _ = @close_request(request, ending, edit events)
   }
 

@@ -84,14 +84,16 @@ fn Books.update_urgencies(edit self, first: Slot, edit events: List<Event>) {
 
     decreases @rank(slot)
 
-    prove @request_links.first(Tray { helper: slot, stage: :inbox })
-      == @threads.at(slot).inbox.first
+    prove @request_links.first(Tray { helper: slot, stage: :demanded })
+      == @threads.at(slot).demanded.first
     prove @request_links.first(Tray { helper: slot, stage: :in_progress })
       == @threads.at(slot).in_progress.first
     spec entered = self
     edit thread = @threads.at(slot)
-    lent =
-      max(@request_links.top_urgency(thread.inbox), @request_links.top_urgency(thread.in_progress))
+    lent = max(
+      @request_links.top_urgency(thread.demanded),
+      @request_links.top_urgency(thread.in_progress),
+    )
     urgency = max(thread.own_urgency, lent)
     prove urgency == entered.due_to(slot)
     if urgency == thread.urgency { return }
