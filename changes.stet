@@ -113,6 +113,14 @@ spec fn Books.only_moved_request(self, before: Books, request: Slot) -> Bool {
     and @keeps_other_requests(before, request)
 }
 
+// Whether the requests are as they were, except that this one has gone.
+spec fn Books.only_removed_request(self, before: Books, request: Slot) -> Bool {
+  @requests.next_serial == before.requests.next_serial
+    and @requests.size() == before.requests.size() - 1
+    and @requests.get(request) is none
+    and @keeps_other_requests(before, request)
+}
+
 // Whether the only change to the requests is that some are new.
 spec fn Books.only_added_requests(self, before: Books) -> Bool {
   @requests.next_serial >= before.requests.next_serial and every request: Slot {

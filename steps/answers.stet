@@ -41,43 +41,40 @@ fn Books.answer(edit self, request: Slot, ending: Ending, edit events: List<Even
   claim @reports(old self, ending, old events, events)
   claim (old self).tells_in_order((old events).size, events)
 
-  closed = @close_request(request, ending, edit events)
-  @set_request(closed.region, closed.tile, none)
+  helper = @requests.at(request).helper
+  @tell_waiters(request, ending, edit events)
+  @drop_request(request)
   prove every thread: Slot {
     @waits_on(thread) is none or @waits_on(thread) == (old self).waits_on(thread)
   }
 
-  @update_urgencies(closed.helper, edit events)
+  @update_urgencies(helper, edit events)
   prove @pages_agree()
   prove @waits_agree()
 }
 
-// Ends a request and unparks its waiters. The caller has to update the tile's entry, and the
-// helper's urgency.
-fn Books.close_request(
-  edit self,
-  request: Slot,
-  ending: Ending,
-  edit events: List<Event>,
-) -> Outstanding {
+// Unparks all of a request's waiters, and tells them how it ended. The caller has to remove it, and
+// update the helper's urgency.
+fn Books.tell_waiters(edit self, request: Slot, ending: Ending, edit events: List<Event>) {
   proved require @queues_agree() and @requests.get(request) is not none
   proved require @urgencies_agree(@tray_of(request)?.helper, none)
   proved require @can_tell_waiters(request, ending)
   claim never panics
   claim terminates
-  claim @queues_agree()
-    and @keeps_threads_and_ranks(old self)
-    and @keeps_regions_and_tables(old self)
-  claim @requests.get(request) is none
-    and @keeps_other_requests(old self, request)
-    and @only_ended_requests(old self)
-  claim (old self).requested_tile(request) == (result.region, result.tile)
-    and (old self).tray_of(request)?.helper == result.helper
+  claim @queues_agree() and @keeps_threads_and_ranks(old self)
+  claim @keeps_requests(old self) and @keeps_regions_and_tables(old self)
+  claim @first_waiter(request) is none and every thread: Slot {
+    @parked_on(thread)
+      == if (old self).parked_on(thread) == request { none } else { (old self).parked_on(thread) }
+  }
+
   claim identical(@region_links, old @region_links)
-  claim @urgencies_agree(result.helper, none) and @keeps_urgencies(old self)
+  claim @urgencies_agree(@tray_of(request)?.helper, request) and @keeps_urgencies(old self)
   claim @reports(old self, ending, old events, events)
   claim (old self).tells_in_order((old events).size, events)
-    and @only_tells_ended(old self, (old events).size, events)
+  claim every i in (old events).size..events.size {
+    told(events[i]) is some(thread) and (old self).parked_on(thread) == request
+  }
 
   while @waiter_links.pop(edit @requests.at(request).waiters) is some(waiter) {
     invariant @queues_agree()
@@ -102,8 +99,6 @@ fn Books.close_request(
     @threads.at(waiter).parked_on = none
     events.push(ending.event_for(@threads.id_at(waiter), @threads.at(waiter).touched))
   }
-
-  @remove_request(request)
 }
 
 // Gives each missing page of an answered tile its frame, and returns the other frames.

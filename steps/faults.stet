@@ -214,8 +214,7 @@ fn Books.stop_waiting(edit self, thread: Slot, slot: Slot, edit events: List<Eve
     prove if @first_waiter(slot) is some(waiter) { @parked_on(waiter) == slot }
     @requeue(slot)
   } else {
-    closed = @remove_request(slot)
-    @set_request(closed.region, closed.tile, none)
+    @drop_request(slot)
   }
 
   prove @urgencies_agree(helper, none)

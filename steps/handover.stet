@@ -100,7 +100,8 @@ fn Books.hand_over_tile(edit self, region: Slot, tile: Page, helper: Slot) {
   spec asked = (old self).request_for_tile(region, tile) else never
 
   proved require @queues_agree() and @queued_by_urgency(none) and @threads.get(helper) is not none
-  proved require @request_for_tile(region, tile) is some(entry) and @requests.get(entry) is not none
+  proved require @request_for_tile(region, tile) is some(entry)
+    and @requested_tile(entry) == (region, tile)
   claim never panics except [pool.is_full]
   claim terminates
   claim @queues_agree() and @queued_by_urgency(none)
@@ -119,8 +120,7 @@ fn Books.hand_over_tile(edit self, region: Slot, tile: Page, helper: Slot) {
   slot = @regions.at(region).requests.get(tile) else panic("the tile has a request")
   request = @requests.at(slot)
   if request.stage is :in_progress and request.waiters.first is none {
-    _ = @remove_request(slot)
-    @set_request(region, tile, none)
+    @drop_request(slot)
   } else {
     @resend_request(slot, helper)
   }

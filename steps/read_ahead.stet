@@ -93,23 +93,8 @@ fn Books.cancel_read_ahead(edit self, region: Slot) -> Size {
     }
 
     prove (old self).request_for_tile(region, tile) == request
-    if @requests.at(request).stage is :ahead { @cancel_request(request) }
+    if @requests.at(request).stage is :ahead { @drop_request(request) }
   }
 
   count_before - @requests.size()
-}
-
-fn Books.cancel_request(edit self, request: Slot) {
-  spec was = (old @requests).get(request) else never
-
-  proved require @is_sound() and @stage_of(request) == :ahead
-  claim never panics
-  claim @is_sound()
-    and @only_changed_reading_ahead(old self, was.region)
-    and @adds_no_region_or_request(old self)
-  claim @requests.get(request) is none and @keeps_other_requests(old self, request)
-  claim @requests.size() == (old @requests).size() - 1
-
-  closed = @remove_request(request)
-  @set_request(closed.region, closed.tile, none)
 }

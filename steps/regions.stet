@@ -84,7 +84,8 @@ fn Books.close_region(edit self, region: Slot, ending: Ending, edit events: List
     }
 
     prove (old self).request_for_tile(region, tile) == request
-    _ = @close_request(request, ending, edit events)
+    @tell_waiters(request, ending, edit events)
+    _ = @remove_request(request)
   }
 
   closed
