@@ -133,7 +133,7 @@ inline fn Books.prepare_request(
   }
 
   slot = joined else return @open_request(region, tile, :demanded, urgency)
-  if @requests.at(slot).stage is :ahead { @move_request(slot, :demanded, urgency) }
+  if @requests.at(slot).stage is :ahead { @change_stage(slot, :demanded, urgency) }
   slot
 }
 

@@ -143,14 +143,8 @@ fn Books.resend_request(edit self, slot: Slot, helper: Slot) {
     and @requests.size() == (old @requests).size()
 
   @requests.renew(slot)
-  edit request = @requests.at(slot)
-  urgency = @request_links.urgency(slot)
-  stage: Stage = if request.stage is :ahead { :ahead } else { :demanded }
-  spec tray = Tray { helper, stage }
-  @request_links.remove(edit @threads.at(request.helper).queue_at(request.stage), slot)
-  @request_links.push(edit @threads.at(helper).queue_at(stage), proof_only(tray), slot, urgency)
-  request.helper = helper
-  request.stage = stage
+  stage: Stage = if @requests.at(slot).stage is :ahead { :ahead } else { :demanded }
+  @move_request(slot, Tray { helper, stage }, @request_links.urgency(slot))
 }
 
 // Updates both helpers' chains after a handover.

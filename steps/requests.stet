@@ -24,8 +24,22 @@ fn Books.open_request(edit self, region: Slot, tile: Page, stage: Stage, urgency
   request
 }
 
-// Moves a request to another of its helper's queues, as a newcomer at this urgency.
-inline fn Books.move_request(edit self, slot: Slot, stage: Stage, urgency: Urgency) {
+// Moves a request to any helper's queue, as a newcomer at this urgency. It has no claims of its
+// own, since what it keeps depends on whether the helper changes.
+inline fn Books.move_request(edit self, slot: Slot, to: Tray, urgency: Urgency) {
+  proved require @queues_agree()
+    and @requests.get(slot) is not none
+    and @threads.get(to.helper) is not none
+
+  edit request = @requests.at(slot)
+  @request_links.remove(edit @threads.at(request.helper).queue_at(request.stage), slot)
+  @request_links.push(edit @threads.at(to.helper).queue_at(to.stage), proof_only(to), slot, urgency)
+  request.helper = to.helper
+  request.stage = to.stage
+}
+
+// Moves a request to another of its own helper's queues.
+inline fn Books.change_stage(edit self, slot: Slot, stage: Stage, urgency: Urgency) {
   spec was = (old self).tray_of(slot) else never
   spec tray = Tray { helper: was.helper, stage }
 
@@ -44,11 +58,7 @@ inline fn Books.move_request(edit self, slot: Slot, stage: Stage, urgency: Urgen
     @urgencies_agree(none, none)
   }
 
-  edit request = @requests.at(slot)
-  edit helper = @threads.at(request.helper)
-  @request_links.remove(edit helper.queue_at(request.stage), slot)
-  @request_links.push(edit helper.queue_at(stage), proof_only(tray), slot, urgency)
-  request.stage = stage
+  @move_request(slot, Tray { helper: @requests.at(slot).helper, stage }, urgency)
   prove @queues_agree() and @keeps_parking_and_helpers(old self)
   prove every thread: Slot {
     thread == was.helper or @lent_to(thread) == (old self).lent_to(thread)
@@ -86,7 +96,7 @@ fn Books.start_request(edit self, helper: Slot) -> Slot? {
   prove receiver.demanded.first == @request_links.first(Tray { helper, stage: :demanded })
   prove receiver.ahead.first == @request_links.first(Tray { helper, stage: :ahead })
   slot = try (receiver.demanded.first else receiver.ahead.first)
-  @move_request(slot, :in_progress, @request_links.urgency(slot))
+  @change_stage(slot, :in_progress, @request_links.urgency(slot))
   prove @pages_agree()
   prove @waits_agree()
   slot
