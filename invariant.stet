@@ -10,7 +10,7 @@ spec fn Books.links_are_sound(self) -> Bool {
 }
 
 // Each record is in the queue that it should be in, and nothing else is in a queue. So no link
-// leads to a record that's gone. A burst's slots don't outlast its requests.
+// leads to a record that's gone.
 spec fn Books.queues_agree(self) -> Bool {
   (every thread: Slot { @waiter_links.home(thread) == @parked_on(thread) })
     and (every request: Slot { @waiter_links.first(request) == @first_waiter(request) })
@@ -18,7 +18,6 @@ spec fn Books.queues_agree(self) -> Bool {
     and (every tray: Tray { @request_links.first(tray) == @first_in(tray) })
     and (every region: Slot { @region_links.home(region) == @helper_of(region) })
     and (every thread: Slot { @region_links.first(thread) == @first_served(thread) })
-    and (@requests.size() > 0 or @requests.slot_count() <= max_idle_slots)
 }
 
 // Each request is its tile's entry, and went to that tile's helper. Each entry names a request for

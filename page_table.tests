@@ -17,8 +17,8 @@ test "only an empty table gives up its room or takes another's" {
   _ = used.add(7, 40)
   _ = used.remove(7)
   _ = full.add(8, 50)
-  room.take_from(edit used)
-  room.take_from(edit full)
+  room.take_from(edit used, max_spares: 2)
+  room.take_from(edit full, max_spares: 2)
   room.give_to(edit full)
   expect full.get(8) == 50 and used.peak_size == 0 and room.spares.size == 1
 

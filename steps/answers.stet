@@ -41,8 +41,8 @@ fn Books.answer(edit self, request: Slot, ending: Ending, edit events: List<Even
   claim @reports(old self, ending, old events, events)
   claim (old self).tells_in_order((old events).size, events)
 
-  helper = @requests.at(request).helper
   @tell_waiters(request, ending, edit events)
+  helper = @requests.at(request).helper
   @drop_request(request)
   prove every thread: Slot {
     @waits_on(thread) is none or @waits_on(thread) == (old self).waits_on(thread)

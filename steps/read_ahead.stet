@@ -93,6 +93,7 @@ fn Books.cancel_read_ahead(edit self, region: Slot) -> Size {
     }
 
     prove (old self).request_for_tile(region, tile) == request
+    prove @requests.get(request) is not none
     if @requests.at(request).stage is :ahead { @drop_request(request) }
   }
 
