@@ -44,6 +44,7 @@ fn Books.answer(edit self, request: Slot, ending: Ending, edit events: List<Even
   @tell_waiters(request, ending, edit events)
   helper = @requests.at(request).helper
   @drop_request(request)
+  prove @only_ended_requests(old self)
   prove every thread: Slot {
     @waits_on(thread) is none or @waits_on(thread) == (old self).waits_on(thread)
   }
