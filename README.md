@@ -221,7 +221,7 @@ Run these in this folder. A change has to pass the second and the third.
 |-|-|
 | `stet test` | Runs the examples and the random runs, in a few seconds. |
 | `stet test --thorough --scripts` | Tries more inputs, and runs the full-size scripts in test/. That takes a minute or two. |
-| `stet prove --thorough` | Proves the claims. That takes about five minutes the first time, and less after a small change. |
+| `stet prove --thorough` | Proves the claims. That takes a few minutes the first time, and less after a small change. |
 | `stet build bench/main.stet -o tmp/bench` | Builds the benchmark, which you then run as `tmp/bench`. |
 
 In a program that uses the package, your first `stet prove` checks some of these proofs again, which takes about a minute.
